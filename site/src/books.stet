@@ -1,0 +1,136 @@
+// Where the feathers really are, and what the shopkeepers have written down about them.
+import ./record { Shop, Throw, fallen_on, shop_count, thrown_at, thrown_by }
+
+pub data Account {
+  pile: List<Int> = [],  // The feathers on the roof, from the bottom up.
+  entered: Int = 0,      // The arrivals that the ledger calls fresh snow.
+  thrown: Int = 0,       // The feathers that were sent on to a neighbour.
+}
+
+pub data Arrival { shop: Shop, round: Int }
+
+pub type Books {
+  pub readonly accounts: List<Account>,
+  pub readonly trails: List<List<Arrival>>,  // Each feather's arrivals, in order.
+}
+  claim @accounts.size == shop_count
+  // Every feather lies on exactly one roof, and nothing else does.
+  claim every feather: Int {
+    copies(feather, @accounts) == (if 0 <= feather < @trails.size { 1 } else { 0 })
+  }
+  claim @accounts.sum(account => account.pile.size) == @trails.size
+  // A ledger overstates its roof by exactly what was thrown off that roof.
+  claim every account in @accounts { account.entered == account.pile.size + account.thrown }
+  // So the official total is the real one plus the recounts.
+  claim @accounts.sum(account => account.entered)
+    == @trails.size + @accounts.sum(account => account.thrown)
+  // The feathers' own trails add up to that total too.
+  claim @trails.sum(trail => trail.size) == @accounts.sum(account => account.entered)
+
+spec fn copies(feather: Int, accounts: [Account]) -> Int {
+  accounts.sum(account => account.pile.count(other => other == feather))
+}
+
+pub fn Books.real_total(self) -> Int { @accounts.sum(account => account.pile.size) }
+pub fn Books.recounts(self) -> Int { @accounts.sum(account => account.thrown) }
+
+pub fn Books.official_total(self) -> Int {
+  claim result == @real_total() + @recounts()
+
+  @accounts.sum(account => account.entered)
+}
+
+fn Books.land(edit self, roof: Shop) {
+  claim @trails.size == old @trails.size + 1 and all_thrown(self) == all_thrown(old self)
+  claim every shop: Shop {
+    @accounts[shop].entered == (old @accounts)[shop].entered + only_for(roof, shop, 1)
+      and @accounts[shop].thrown == (old @accounts)[shop].thrown
+  }
+
+  @accounts[roof].pile.push(@trails.size)
+  @accounts[roof].entered += 1
+  @trails.push([Arrival { shop: roof, round: 0 }])
+}
+
+fn Books.move_top_feather(edit self, throw: Throw) {
+  claim shows_move(old self, self, throw, 1)
+
+  feather = @accounts[throw.from].pile.pop() else panic("a bare roof has nothing to throw")
+  @accounts[throw.from].thrown += 1
+  @accounts[throw.to].pile.push(feather)
+  @accounts[throw.to].entered += 1
+  @trails[feather].push(Arrival { shop: throw.to, round: throw.round })
+}
+
+// A shovelful turns over in the air, so the feather that was on top lands first.
+fn Books.shovel(edit self, throw: Throw) {
+  claim shows_move(old self, self, throw, throw.size)
+
+  for moved in 0..throw.size {
+    invariant shows_move(old self, self, throw, moved)
+
+    @move_top_feather(throw)
+  }
+}
+
+// Whether the figures have changed by just the first `moved` feathers of a throw.
+spec fn shows_move(before: Books, after: Books, throw: Throw, moved: Int) -> Bool {
+  after.trails.size == before.trails.size
+    and all_thrown(after) == all_thrown(before) + moved
+    and every shop: Shop {
+      (was, now) = (before.accounts[shop], after.accounts[shop])
+      now.entered == was.entered + only_for(throw.to, shop, moved)
+        and now.thrown == was.thrown + only_for(throw.from, shop, moved)
+    }
+}
+
+// This is `recounts` in a proof's arithmetic, which can't overflow.
+spec fn all_thrown(books: Books) -> Int { books.accounts.sum(account => account.thrown) }
+
+spec fn only_for(chosen: Shop, shop: Shop, feathers: Int) -> Int {
+  if shop == chosen { feathers } else { 0 }
+}
+
+// The books once these feathers have fallen and these shovelfuls have landed.
+pub fn replay(falls: [Shop], throws: [Throw]) -> Books {
+  claim result.real_total() == falls.size
+  claim result.recounts() == throws.sum(throw => throw.size)
+  claim every shop: Shop {
+    result.accounts[shop].entered == fallen_on(shop, falls) + thrown_at(shop, throws)
+      and result.accounts[shop].thrown == thrown_by(shop, throws)
+  }
+
+  var books = after_shake(falls)
+  for done, next in throws {
+    invariant books.trails.size == falls.size
+    invariant all_thrown(books) == throws[..done].sum(throw => throw.size)
+    invariant every shop: Shop {
+      books.accounts[shop].entered == fallen_on(shop, falls) + thrown_at(shop, throws[..done])
+        and books.accounts[shop].thrown == thrown_by(shop, throws[..done])
+    }
+
+    books.shovel(next)
+  }
+
+  books
+}
+
+fn after_shake(falls: [Shop]) -> Books {
+  claim result.trails.size == falls.size and all_thrown(result) == 0
+  claim every shop: Shop {
+    result.accounts[shop].entered == fallen_on(shop, falls) and result.accounts[shop].thrown == 0
+  }
+
+  var books = Books { accounts: List.filled(shop_count, Account {}), trails: [] }
+  for done, roof in falls {
+    invariant books.trails.size == done and all_thrown(books) == 0
+    invariant every shop: Shop {
+      books.accounts[shop].entered == fallen_on(shop, falls[..done])
+        and books.accounts[shop].thrown == 0
+    }
+
+    books.land(roof)
+  }
+
+  books
+}

@@ -1,0 +1,27 @@
+// The record of one night. Every chart, caption and figure on the page is worked out from it.
+
+pub const shop_count = 7
+
+// A shop is known by its place in the street, counting from the left.
+pub type Shop = Int where 0 <= it < shop_count
+
+// One shovelful, which is the top `size` feathers on a roof. The quilt is shaken in round 0, and
+// shovelfuls that share a later round are in the air together.
+pub data Throw { round: Int, from: Shop, to: Shop, size: Size } where from != to
+
+pub data Record {
+  // The roof that each feather first fell on. A feather is known by its place in this list.
+  falls: List<Shop>,
+  throws: List<Throw>,
+}
+
+// These say what a shop's figures should be, for the claims about the books.
+pub spec fn fallen_on(shop: Shop, falls: [Shop]) -> Int { falls.count(roof => roof == shop) }
+
+pub spec fn thrown_at(shop: Shop, throws: [Throw]) -> Int {
+  throws.sum(throw => if throw.to == shop { throw.size } else { 0 })
+}
+
+pub spec fn thrown_by(shop: Shop, throws: [Throw]) -> Int {
+  throws.sum(throw => if throw.from == shop { throw.size } else { 0 })
+}
