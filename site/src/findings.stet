@@ -1,0 +1,45 @@
+// What an inquiry can work out from the record: who is to blame, and where the snow went.
+import ./books { Books }
+import ./record { Shop, Throw, shop_count }
+
+// All the traffic from one roof to another.
+pub data Route { from: Shop, to: Shop, shovelfuls: Int, feathers: Int }
+
+// The shop whose throwing caused the most recounts. A tie convicts nobody.
+pub fn culprit(books: Books) -> Shop? {
+  claim every shop: Shop {
+    (result == shop) == every other: Shop {
+      other == shop or books.accounts[other].thrown < books.accounts[shop].thrown
+    }
+  }
+
+  Shop.of(try sole_largest(books.accounts.map(account => account.thrown)))
+}
+
+// The feather that was counted more often than any other, if there is one.
+pub fn most_counted(books: Books) -> Int? {
+  sole_largest(books.trails.map(trail => Int(trail.size)))
+}
+
+fn sole_largest(numbers: [Int]) -> Int? {
+  places = List.filled_by(numbers.size, at => at)
+  places.find_where(at => places.all(other => other == at or numbers[other] < numbers[at]))
+}
+
+// The routes that these throws took, in the order that they were first used.
+pub fn routes(throws: [Throw]) -> List<Route> {
+  // The flow chart leaves out no recount, and invents none.
+  claim result.sum(route => route.feathers) == throws.sum(throw => throw.size)
+
+  var found = List<Route>()
+  for throw in throws {
+    if found.find_where(route => route.from == throw.from and route.to == throw.to) is some(at) {
+      found[at].shovelfuls += 1
+      found[at].feathers += throw.size
+    } else {
+      found.push(Route { from: throw.from, to: throw.to, shovelfuls: 1, feathers: throw.size })
+    }
+  }
+
+  found
+}
