@@ -1,0 +1,79 @@
+// Who throws at whom, and when.
+import random { Rng }
+import ./cast { Trade, ring_trades }
+import ./record { Shop, Throw, shop_count }
+
+// Two shops that throw at each other. Whichever has more snow takes the next turn.
+pub data Duel { shops: (Shop, Shop), grievance: Text, first_round: Int }
+
+pub data Feuds {
+  ring: List<Shop>,  // The baker, the barber and the pawnshop.
+  duels: List<Duel>,
+  // From this round on, the old feuds take turns with new ones that cut across them.
+  brawl_round: Int,
+  brawls: List<List<(Shop, Shop)>>,
+}
+
+pub fn invent(edit rng: Rng, street: [Trade]) -> Feuds {
+  ring =
+    ring_trades.map(trade => Shop(street.find(trade) else panic("the ring is in every street")))
+  others = shuffled_shops(edit rng).filter(shop => not ring.has(shop))
+  var duels = List<Duel>(), round = rng.between(11, 13)
+  for at, grievance in rng.sample(cast.grievances, others.size / 2) {
+    duels.push(Duel { shops: (others[2 * at], others[2 * at + 1]), grievance, first_round: round })
+    round += rng.between(7, 9)
+  }
+
+  Feuds { ring, duels, brawl_round: round, brawls: List.filled_by(2, _ => pair_off(edit rng)) }
+}
+
+fn shuffled_shops(edit rng: Rng) -> List<Shop> {
+  var shops = List.filled_by(shop_count, place => Shop(place))
+  rng.shuffle(edit shops)
+  shops
+}
+
+fn pair_off(edit rng: Rng) -> List<(Shop, Shop)> {
+  shops = shuffled_shops(edit rng)
+  List.filled_by(shop_count / 2, at => (shops[2 * at], shops[2 * at + 1]))
+}
+
+// Plays the feuds out, and stops at the shovelful that brings the official total to `limit`.
+pub fn Feuds.fight(self, edit rng: Rng, falls: [Shop], limit: Int) -> List<Throw> {
+  var piles = List.filled_by(shop_count, shop => Int(falls.count(roof => roof == shop)))
+  var throws = List<Throw>(), total: Int = falls.size, round = 0
+  loop {
+    round += 1
+    for (from, to) in @aims(edit rng, round, piles) {
+      if piles[from] == 0 { continue }
+      size = (piles[from] * rng.between(35, 80)).ceil_div(100)
+      throws.push(Throw { round, from, to, size })
+      piles[from] -= size
+      piles[to] += size
+      total += size
+      if total >= limit { return throws }
+    }
+  }
+}
+
+// Each thrower in a round, with their target. No shop comes up twice, which is what lets a round's
+// shovelfuls fly together.
+fn Feuds.aims(self, edit rng: Rng, round: Int, piles: [Int]) -> List<(Shop, Shop)> {
+  if round >= @brawl_round {
+    // A fixed rotation could fall in step with the ring, and leave all the snow on a roof whose
+    // turn to throw never came.
+    turn = rng.below(@brawls.size + 1)
+    if @brawls.get(turn) is some(pairs) { return pairs.map(pair => deeper_first(pair, piles)) }
+  }
+
+  var aims: List<(Shop, Shop)> = [(@ring[(round - 1) % @ring.size], @ring[round % @ring.size])]
+  for duel in @duels {
+    if round >= duel.first_round { aims.push(deeper_first(duel.shops, piles)) }
+  }
+
+  aims
+}
+
+fn deeper_first(pair: (Shop, Shop), piles: [Int]) -> (Shop, Shop) {
+  if piles[pair.0] >= piles[pair.1] { pair } else { (pair.1, pair.0) }
+}

@@ -1,0 +1,72 @@
+// A seed invents a street, its feuds, and the record of what they did to the snow.
+import random { Rng }
+import ./books { Books, replay }
+import ./cast { Trade, ring_trades }
+import ./depth { feathers_per_foot }
+import ./feuds { Feuds }
+import ./findings
+import ./record { Record, Shop, shop_count }
+
+const reported_feet = 9
+const star_count = 40
+
+pub data Night {
+  seed: Int,
+  street_name: Text,
+  street: List<Trade>,
+  feuds: Feuds,
+  record: Record,
+  // The rest is worked out from the record.
+  morning: Books,
+  culprit: Shop,
+  star: Int,  // The feather that was counted most.
+}
+
+// Nothing in a record is doctored to fit the story. The seed's street lives the night over and
+// over, until it has one with a clear culprit and a lone feather that was counted forty times.
+pub fn invent(seed: Int) -> Night {
+  claim identical(result.morning, replay(result.record.falls, result.record.throws))
+  claim findings.culprit(result.morning) == result.culprit
+
+  var rng = random.new(seed)
+  street_name = cast.street_names[rng.below(cast.street_names.size)]
+  street = invent_street(edit rng)
+  loop {
+    quarrels = feuds.invent(edit rng, street)
+    falls = shake_quilt(edit rng)
+    throws = quarrels.fight(edit rng, falls, reported_feet * feathers_per_foot)
+    morning = replay(falls, throws)
+    culprit = findings.culprit(morning) else continue
+    star = findings.most_counted(morning) else continue
+    if morning.trails[star].size != star_count { continue }
+    return Night {
+      seed,
+      street_name,
+      street,
+      feuds: quarrels,
+      record: Record { falls, throws },
+      morning,
+      culprit,
+      star,
+    }
+  }
+}
+
+fn invent_street(edit rng: Rng) -> List<Trade> {
+  others = Trade.all.filter(trade => not ring_trades.has(trade))
+  var street = ring_trades + rng.sample(others, shop_count - ring_trades.size)
+  rng.shuffle(edit street)
+  street
+}
+
+// Some roofs catch more than others, so that the first bars have something to show.
+fn shake_quilt(edit rng: Rng) -> List<Shop> {
+  exposure = List.filled_by(shop_count, _ => 1.0 + rng.float())
+  feathers = rng.between(260, 350)
+  List.filled_by(feathers, _ => Shop(rng.weighted(exposure) else panic("every roof is exposed")))
+}
+
+pub fn Night.last_round(self) -> Int { @record.throws.last()?.round else 0 }
+
+// What a sentence calls the shop, as in "the baker".
+pub fn Night.name(self, shop: Shop) -> Text { "the {@street[shop].name}" }

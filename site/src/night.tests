@@ -1,0 +1,31 @@
+test "every seed tells the story that the town reported" (seed: Int) {
+  set_time_limit(120s)
+  night = invent(seed)
+  expect 260 <= night.morning.real_total() <= 350
+  expect night.morning.official_total() / 480 == 9
+  expect night.morning.trails[night.star].size == 40
+  expect night.morning.trails.count(trail => trail.size >= 40) == 1
+  expect Set.of(night.street).size == 7
+
+  throws = night.record.throws
+  opening =
+    throws[..3].map(throw => "{throw.round}: {night.name(throw.from)}, {night.name(throw.to)}")
+  expect opening
+    == ["1: the baker, the barber", "2: the barber, the pawnshop", "3: the pawnshop, the baker"]
+  expect throws.all(throw => throw.size >= 1)
+  expect night.last_round() > night.feuds.brawl_round
+
+  // No round is idle, and no shop is in two of a round's shovelfuls.
+  for round in 1..=night.last_round() {
+    busy = throws.filter(throw => throw.round == round).flat_map(throw => [throw.from, throw.to])
+    expect busy.size > 0 and Set.of(busy).size == busy.size
+  }
+}
+
+test "a seed always invents the same night" { expect invent(7) == invent(7) }
+
+test "seeds differ in their streets and their culprits" {
+  nights = List.filled_by(12, seed => invent(seed))
+  expect Set.of(nights.map(night => night.street)).size == 12
+  expect Set.of(nights.map(night => night.street[night.culprit])).size >= 4
+}
