@@ -1,0 +1,89 @@
+// The row of neon shops, with the town hall at its end.
+import icons { Icon }
+import ./cast { Trade }
+import ./layout { roof_y, scatter, shop_x, town_hall_x }
+import ./record { Shop }
+
+table emblem(trade: Trade) -> icons.Drawing {
+  :baker      => icons.croissant
+  :barber     => icons.scissors
+  :pawnshop   => icons.gem
+  :fishmonger => icons.fish
+  :florist    => icons.flower_2
+  :optician   => icons.glasses
+  :tailor     => icons.shirt
+  :locksmith  => icons.key_round
+  :chemist    => icons.pill
+  :bookseller => icons.book_open
+  :undertaker => icons.skull
+  :psychic    => icons.eye
+}
+
+// The rest of the town, which runs on past both edges of the picture.
+pub view Skyline() {
+  <g class="skyline" aria-hidden="true">
+    for house in -22..30 {
+      top = 400.0 + 140.0 * scatter(house, 1)
+      <g transform="translate({house * 76} {top.to_fixed(0)})">
+        <path d="M0 30 L39 {(30.0 * scatter(house, 2)).to_fixed(0)} L78 30 V{(740.0 - top).to_fixed(0)} H0 Z"/>
+        if scatter(house, 3) < 0.55 {
+          <rect x={16 + house.floor_mod(3) * 18} y="46" width="7" height="11"/>
+        }
+      </g>
+    }
+    <rect class="pavement" x="-1700" y="736" width="4000" height="64"/>
+  </g>
+}
+
+// `figure` is painted on the pavement, and `sign_tilt` is in degrees.
+pub view Shopfront(
+  shop: Shop,
+  trade: Trade,
+  figure: Str,
+  unit: Str,
+  sign_tilt: F64 = 0.0,
+  is_dark: Bool = false,
+) {
+  <g class="shop neon-{shop}" class.unlit={is_dark} transform="translate({shop_x(shop)} {roof_y})">
+    <rect class="wall" x="-57" width="114" height="146"/>
+    <rect class="ledge" x="-59" width="118" height="5" rx="2"/>
+    <g class="lights">
+      <ellipse class="puddle" cy="152" rx="56" ry="9"/>
+      <path class="awning" d="M-52 52 h104 v7 {"a6.5 6 0 0 1 -13 0 ".repeat(8)}Z"/>
+      <g transform="scale({if shop % 3 == 1 { -1 } else { 1 }} 1)">
+        <rect class="pane" x="-50" y="73" width="66" height="60" rx="3"/>
+        <rect class="pane" x="24" y="73" width="26" height="72" rx="3"/>
+        <circle class="knob" cx="30" cy="112" r="1.8"/>
+        <g class="emblem" transform="translate(-39 81) scale(1.85)"><Icon name={emblem(trade)}/></g>
+      </g>
+      <g class="sign" transform="rotate({sign_tilt.to_fixed(1)} 0 28)">
+        <rect x="-53" y="12" width="106" height="32" rx={if shop % 2 == 0 { 6 } else { 16 }}/>
+        <text y="35">{trade.sign}</text>
+      </g>
+    </g>
+    <Figure figure={figure} unit={unit}/>
+  </g>
+}
+
+// `minutes` is the time on its clock, counted from noon.
+pub view TownHall(minutes: F64, figure: Str, unit: Str) {
+  <g class="town-hall" transform="translate({town_hall_x} {roof_y})">
+    <rect class="wall" x="-62" width="124" height="146"/>
+    <rect class="ledge" x="-64" width="128" height="5" rx="2"/>
+    <g class="clock" transform="translate(0 38)">
+      <circle r="25"/>
+      <path d="M0 0 V-12" transform="rotate({(minutes / 2.0).to_fixed(1)})"/>
+      <path d="M0 0 V-20" transform="rotate({(minutes * 6.0).to_fixed(1)})"/>
+    </g>
+    <text class="plaque" y="86">"TOWN HALL"</text>
+    for column in 0..5 {
+      <rect class="ledge" x={column * 23 - 51} y="96" width="10" height="50"/>
+    }
+    <Figure figure={figure} unit={unit}/>
+  </g>
+}
+
+view Figure(figure: Str, unit: Str) {
+  <text class="figure" y="181">{figure}</text>
+  <text class="unit" y="199">{unit}</text>
+}
