@@ -43,3 +43,5 @@ pub fn routes(throws: [Throw]) -> List<Route> {
 
   found
 }
+
+pub fn busiest(among: [Route]) -> Route? { among.max_by(route => route.feathers) }

@@ -1,0 +1,177 @@
+// The words of each chapter. Their figures are those of the books when that chapter ends.
+import ./depth { depth, feathers_per_foot, feathers_per_inch }
+import ./feuds { Duel }
+import ./findings
+import ./night { Night }
+import ./record { Shop }
+import ./script { Chapter, Scene, closing_round, scene_after }
+import ./words { capitalized, spelled, times }
+
+pub data Caption {
+  title: Text,
+  body: Text,             // Words between asterisks are highlighted.
+  witness: Shop? = none,  // The shop that offers its excuse.
+}
+
+pub fn caption(night: Night, chapter: Chapter) -> Caption {
+  scene = scene_after(night.record, night.record.falls.size, closing_round(night, chapter))
+  match chapter {
+    :opening => opening(night)
+    :shake => shake(night, scene)
+    :survey => survey(scene)
+    :baker => baker(night, scene)
+    :barber => barber(night, scene)
+    :pawnshop => pawnshop(night, scene)
+    :ring => ring(scene)
+    :first_duel => duel(night, scene, night.feuds.duels[0], "The noise wakes the neighbours")
+    :second_duel => duel(night, scene, night.feuds.duels[1], "Another old wound reopens")
+    :brawl => brawl(night, scene)
+    :morning => morning(night, scene)
+    :audit => audit(scene)
+    :verdict => verdict(night, scene)
+    :sentence => sentence(night, scene)
+  }
+}
+
+fn figure(number: Int) -> Text { "*{number.with_commas()}*" }
+fn named(night: Night, shop: Shop) -> Text { "the *{night.street[shop].name}*" }
+
+fn reported_depth(night: Night) -> Text {
+  "{spelled(night.morning.official_total() / feathers_per_foot)} feet"
+}
+
+fn opening(night: Night) -> Caption {
+  Caption {
+    title: "The Blizzard Inquiry",
+    body: "The town reports *{reported_depth(night)} of snow* on {night.street_name}. Mother Holle "
+      + "insists that she shook her quilt *only once*. The odd thing is that nobody is lying.",
+  }
+}
+
+fn shake(night: Night, scene: Scene) -> Caption {
+  Caption {
+    title: "One shake",
+    body: "When Mother Holle makes her bed, it snows. Tonight {figure(scene.books.real_total())} "
+      + "feathers work loose and drift down through the drizzle onto {night.street_name}. "
+      + "Keep an eye on that number. There will not be any more.",
+  }
+}
+
+fn survey(scene: Scene) -> Caption {
+  piles = scene.books.accounts.map(account => account.pile.size).sorted()
+  Caption {
+    title: "A modest fall",
+    body: "Each roof has between {figure(piles[0])} and {figure(piles[piles.size - 1])}. By law, a "
+      + "shop enters every feather that lands on it in a ledger. The town hall adds up the ledgers, "
+      + "at {feathers_per_inch} feathers to the inch, and gets *{depth(scene.books.official_total())}*. "
+      + "This is the last time that it will be right.",
+  }
+}
+
+fn baker(night: Night, scene: Scene) -> Caption {
+  throw = scene.thrown[0]
+  Caption {
+    title: "The baker has a shovel",
+    body: "He sends {figure(throw.size)} of his feathers over to {named(night, throw.to)}, who sees "
+      + "them come out of the sky and enters them as fresh snow. Nobody crosses anything out. "
+      + "The official total is now {figure(scene.books.official_total())}.",
+    witness: throw.from,
+  }
+}
+
+fn barber(night: Night, scene: Scene) -> Caption {
+  throw = scene.thrown[1]
+  Caption {
+    title: "So has the barber",
+    body: "He blots his ledger, climbs to the roof and flings {figure(throw.size)} feathers at "
+      + "{named(night, throw.to)}, which never asks where anything came from. "
+      + "That makes {figure(scene.books.official_total())}.",
+    witness: throw.from,
+  }
+}
+
+fn pawnshop(night: Night, scene: Scene) -> Caption {
+  throw = scene.thrown[2]
+  Caption {
+    title: "The pawnshop has a loose sign",
+    body: "It creaks, tips, and catapults {figure(throw.size)} feathers back over "
+      + "{named(night, throw.to)}. He does not recognise them. Shocking weather, he thinks, and "
+      + "brings the total to {figure(scene.books.official_total())}.",
+    witness: throw.from,
+  }
+}
+
+fn ring(scene: Scene) -> Caption {
+  Caption {
+    title: "And round it goes",
+    body: "Each arc is a route, in its thrower’s colour, and it thickens with every feather that it "
+      + "carries. After {figure(scene.thrown.size)} shovelfuls, the gauge on the town hall reads "
+      + "*{depth(scene.books.official_total())}*. Mother Holle has gone to sleep.",
+  }
+}
+
+fn duel(night: Night, scene: Scene, feud: Duel, title: Str) -> Caption {
+  (one, other) = feud.shops
+  exchanged = scene.thrown.filter(throw => throw.from == one or throw.from == other)
+  Caption {
+    title,
+    body: "{capitalized(named(night, one))} and {named(night, other)} fell out years ago over "
+      + "{feud.grievance}. They reopen talks with {figure(exchanged.size)} shovelfuls, which add "
+      + "{figure(exchanged.sum(throw => throw.size))} feathers to the record and none to the street.",
+    witness: exchanged[0].from,
+  }
+}
+
+fn brawl(night: Night, scene: Scene) -> Caption {
+  shovelfuls = scene.thrown.count(throw => throw.round >= night.feuds.brawl_round)
+  Caption {
+    title: "Blizzard conditions",
+    body: "Somebody misses, and after that it is everyone’s business. Another {figure(shovelfuls)} "
+      + "shovelfuls fly. At *{depth(scene.books.official_total())}* the mayor, who has not looked "
+      + "out of the window, declares an emergency and orders everyone indoors. The storm stops at once.",
+  }
+}
+
+fn morning(night: Night, scene: Scene) -> Caption {
+  routes = findings.routes(scene.thrown)
+  busiest = findings.busiest(routes) else panic("every night has a throw")
+  Caption {
+    title: "The weather map",
+    body: "Here is the whole storm: {figure(scene.thrown.size)} shovelfuls along {figure(routes.size)} "
+      + "routes. The prevailing wind blew from {named(night, busiest.from)} to "
+      + "{named(night, busiest.to)}, and carried {figure(busiest.feathers)} feathers. "
+      + "The street only ever had {figure(scene.books.real_total())}.",
+  }
+}
+
+fn audit(scene: Scene) -> Caption {
+  (official, real) = (scene.books.official_total(), scene.books.real_total())
+  recounts = scene.books.recounts()
+  Caption {
+    title: "We take the gauge apart",
+    body: "It holds {figure(official)} entries. Hand each shop back the ones that its own throwing "
+      + "caused, and {figure(recounts)} of them go. That leaves {figure(real)}, or one shake of one "
+      + "quilt. Entries unexplained: {figure(official - recounts - real)}.",
+  }
+}
+
+fn verdict(night: Night, scene: Scene) -> Caption {
+  thrown = scene.books.accounts[night.culprit].thrown
+  shovelfuls = scene.thrown.count(throw => throw.from == night.culprit)
+  Caption {
+    title: "It was {night.name(night.culprit)}",
+    body: "Nobody comes out of this well. But {named(night, night.culprit)} let fly "
+      + "*{times(shovelfuls)}* and caused {figure(thrown)} recounts, more than anyone else. That is "
+      + "*{depth(thrown)}* of snow. Mother Holle, a professional, managed *{depth(scene.books.real_total())}*.",
+    witness: night.culprit,
+  }
+}
+
+fn sentence(night: Night, scene: Scene) -> Caption {
+  Caption {
+    title: "Pitch and feathers",
+    body: "Mother Holle is cleared, and asks if she might pass sentence herself. She has kept a "
+      + "kettle of pitch from an earlier case. All {figure(scene.books.real_total())} feathers "
+      + "stick to {named(night, night.culprit)}, and for once nobody writes them down.",
+  }
+}
