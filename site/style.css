@@ -9,6 +9,8 @@
   --faint: #a9a5cc;
   --official: #ffd9a0;
   --rule: #ffffff22;
+  --sky: linear-gradient(#070618, #17113f 45%, #46205c 85%);
+  --upright-stage: min(56svh, 80vw + 4.5rem);
   --font-story: "Iowan Old Style", "Palatino Linotype", Palatino, Georgia, "Liberation Serif", serif;
   --font-sans: "Avenir Next", "Segoe UI", Helvetica, Arial, sans-serif;
   --font-heading: var(--font-story);
@@ -17,6 +19,14 @@
 html, body, main.dark { background: var(--night); color: var(--snow) }
 main { overflow-x: clip }
 svg text { font-variant-numeric: tabular-nums }
+
+.kicker {
+  color: var(--official);
+  font-size: 0.75rem;
+  font-weight: 600;
+  letter-spacing: 0.14em;
+  text-transform: uppercase;
+}
 
 /* Each shop has one colour, which its sign, its arcs and its share of the total all use. */
 .neon-0 { color: #4fe3ff }

@@ -1,11 +1,11 @@
 // The Blizzard Inquiry: a scrolling story of how one shake of a quilt became nine feet of snow.
 import ./night { invent }
-import ./stage { Stage }
+import ./story { Story }
 
 const first_case = 1810
 
 view Page() {
   live inquiry = invent(first_case)
 
-  <main class="dark"><Stage night={@inquiry}/></main>
+  <main class="dark"><Story night={@inquiry}/></main>
 }

@@ -1,21 +1,43 @@
 // The picture that stays on the screen while the story scrolls past it.
 import ./night { Night }
 import ./record { shop_count }
+import ./script { Cue, scene_after }
 import ./street { Shopfront, Skyline, TownHall }
+import ./tally { Tally }
 import ./words
 
-pub view Stage(night: Night) {
-  <svg
-    class="picture"
-    viewBox="0 0 1000 800"
-    preserveAspectRatio="xMidYMax meet"
-    role="img"
-    aria-label="The roofs of {night.street_name}"
-  >
-    <Skyline/>
-    for shop in 0..shop_count {
-      <Shopfront shop={shop} trade={night.street[shop]} figure="0" unit="in the ledger"/>
-    }
-    <TownHall minutes={words.minutes_after_noon(0.0)} figure="0" unit="in all"/>
-  </svg>
+pub view Stage(night: Night, cue: Cue) {
+  live rounds = cue.rounds_played(night)
+
+  // These two are whole numbers, so the books are only replayed when something lands.
+  live whole_rounds = @rounds.floor().to_int_clamped()
+  live landed = cue.feathers_landed(night)
+  live scene = scene_after(night.record, @landed, @whole_rounds)
+
+  <div class="stage">
+    <div class="drizzle"></div>
+    <Tally books={@scene.books} feathers={night.record.falls.size} shovelfuls={@scene.thrown.size}/>
+    <svg
+      class="picture"
+      viewBox="0 0 1000 800"
+      preserveAspectRatio="xMidYMax meet"
+      role="img"
+      aria-label="The roofs of {night.street_name}"
+    >
+      <Skyline/>
+      for shop in 0..shop_count {
+        <Shopfront
+          shop={shop}
+          trade={night.street[shop]}
+          figure={@scene.books.accounts[shop].entered.with_commas()}
+          unit="in the ledger"
+        />
+      }
+      <TownHall
+        minutes={words.minutes_after_noon(@rounds)}
+        figure={@scene.books.official_total().with_commas()}
+        unit="in all"
+      />
+    </svg>
+  </div>
 }

@@ -1,0 +1,101 @@
+// The captions, which scroll, and the stage that follows them.
+import page
+import ./captions { caption }
+import ./night { Night }
+import ./script { Chapter, Cue, closing_round, phase }
+import ./stage { Stage }
+import ./words { clock_time }
+
+// The chapter that's being read is the one that crosses a line this far down the window.
+const reading_line = 0.75
+
+// A chapter holds still for this share of its length at each end, while its caption comes and goes.
+const lead_in = 0.15
+const lead_out = 0.2
+
+pub view Story(night: Night) {
+  var cue = Cue {}
+
+  task follow_reader {
+    await next_draw()
+    loop {
+      @cue = find_reader()
+      await Window.wait_for(["scroll", "resize"])
+    }
+  }
+
+  <article class="story">
+    <Stage night={night} cue={@cue}/>
+    <div class="chapters">
+      <Opening night={night}/>
+      for chapter in Chapter.all if chapter != :opening {
+        <section id="chapter-{chapter.name}" style.min-height="{chapter.length}vh">
+          <Card night={night} chapter={chapter}/>
+        </section>
+      }
+    </div>
+  </article>
+}
+
+fn find_reader() -> Cue {
+  line = F64(Window.size().1) * reading_line
+  for chapter in reverse Chapter.all {
+    box = page.rect("#chapter-{chapter.name}") else continue
+    if box.y < line and box.height > 0.0 {
+      return Cue { chapter, progress: phase((line - box.y) / box.height, lead_in, 1.0 - lead_out) }
+    }
+  }
+
+  Cue {}
+}
+
+view Opening(night: Night) {
+  live text = caption(night, :opening)
+
+  <header class="opening">
+    <p class="kicker">"Case no. {night.seed}"</p>
+    <h1>{@text.title}</h1>
+    <p class="lede"><Highlighted night={night} text={@text.body}/></p>
+    <p class="prompt"><span aria-hidden="true">"↓"</span> "Scroll to investigate"</p>
+    <a href="#witnesses">"or skip to the feathers"</a>
+  </header>
+}
+
+view Card(night: Night, chapter: Chapter) {
+  live text = caption(night, chapter)
+
+  <div class="caption">
+    <p class="kicker">
+      match chapter {
+        :morning => "The next morning"
+        :audit => "The audit"
+        :verdict => "The verdict"
+        :sentence => "The sentence"
+        :ring | :first_duel | :second_duel
+          | :brawl => "Until {clock_time(closing_round(night, chapter))}"
+        else => "{clock_time(closing_round(night, chapter))}"
+      }
+    </p>
+    <h2>{@text.title}</h2>
+    <p class="body"><Highlighted night={night} text={@text.body}/></p>
+    if @text.witness is some(shop) {
+      <blockquote class="neon-{shop}">
+        <p>"“{night.street[shop].excuse}”"</p>
+        <cite>"{night.name(shop)}, under oath"</cite>
+      </blockquote>
+    }
+  </div>
+}
+
+// A highlight that names a shop takes that shop's colour.
+view Highlighted(night: Night, text: Str) {
+  for at, piece in text.split('*').list() key at {
+    if at % 2 == 0 {
+      "{piece}"
+    } else if night.street.find_where(trade => trade.name == piece) is some(shop) {
+      <b class="neon-{shop}">{piece}</b>
+    } else {
+      <strong>{piece}</strong>
+    }
+  }
+}

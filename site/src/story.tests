@@ -1,0 +1,30 @@
+// The figures here were worked out from case 1810's record by a separate program.
+import test_tabs { css, open_tab }
+import ./reader { numbers, read_to, tally }
+
+with test_tabs
+
+test "the story opens with the town's report, before anything has landed" {
+  tab = open_tab("/")
+  expect tab.texts(css(".lede strong")) == ["nine feet of snow", "only once"]
+  expect tally(tab) == [286, 286, 0] and tab.is_visible("Yet to land")
+}
+
+test "the ledgers gain each shovelful, and the real number never moves" {
+  tab = open_tab("/")
+  read_to(tab, "survey", 0.5)
+  expect tally(tab) == [286, 0, 286]
+  expect numbers(tab, ".picture .figure") == [52, 40, 36, 36, 39, 47, 36, 286]
+
+  read_to(tab, "baker", 0.5)
+  expect tally(tab) == [286, 0, 286]
+  read_to(tab, "baker", 1.0)
+  expect tally(tab) == [286, 18, 304]
+  expect numbers(tab, "#chapter-baker strong") == [18, 304]
+  expect tab.texts(css("#chapter-baker b.neon-2")) == ["barber"]
+
+  read_to(tab, "morning", 0.5)
+  expect tally(tab) == [286, 4047, 4333]
+  expect numbers(tab, ".picture .figure") == [664, 631, 486, 631, 599, 688, 634, 4333]
+  expect tab.is_visible("in 123 shovelfuls") and tab.is_visible("or 9 ft")
+}

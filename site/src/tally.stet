@@ -1,0 +1,34 @@
+// The running sum above the picture.
+import ./books { Books }
+import ./depth { depth }
+
+// `feathers` is how many the quilt let go, including any that haven't landed.
+pub view Tally(books: Books, feathers: Int, shovelfuls: Int) {
+  live falling = feathers - books.real_total()
+
+  <dl class="tally">
+    <div class="real">
+      <dt>"Real feathers"</dt>
+      <dd class="amount">{feathers.with_commas()}</dd>
+      <dd>"from one shake"</dd>
+    </div>
+    if @falling > 0 {
+      <div class="gap minus">
+        <dt>"Yet to land"</dt>
+        <dd class="amount">{@falling.with_commas()}</dd>
+        <dd>"in no ledger"</dd>
+      </div>
+    } else {
+      <div class="gap">
+        <dt>"Counted again"</dt>
+        <dd class="amount">{books.recounts().with_commas()}</dd>
+        <dd>"in {shovelfuls.with_noun("shovelful", "shovelfuls")}"</dd>
+      </div>
+    }
+    <div class="official">
+      <dt>"Official total"</dt>
+      <dd class="amount">{books.official_total().with_commas()}</dd>
+      <dd>"or {depth(books.official_total())}"</dd>
+    </div>
+  </dl>
+}
