@@ -11,13 +11,17 @@
   --rule: #ffffff22;
   --sky: linear-gradient(#070618, #17113f 45%, #46205c 85%);
   --upright-stage: min(56svh, 80vw + 4.5rem);
+  --chart-text: 19px;
   --font-story: "Iowan Old Style", "Palatino Linotype", Palatino, Georgia, "Liberation Serif", serif;
   --font-sans: "Avenir Next", "Segoe UI", Helvetica, Arial, sans-serif;
-  --font-heading: var(--font-story);
 }
+
+/* A phone shrinks the pictures, so their labels start larger. */
+@media (width < 40rem) { :root { --chart-text: 29px } }
 
 html, body, main.dark { background: var(--night); color: var(--snow) }
 main { overflow-x: clip }
+h1, h2, h3 { font-family: var(--font-story); font-weight: 700 }
 svg text { font-variant-numeric: tabular-nums }
 
 .kicker {

@@ -16,3 +16,45 @@ pub fn shop_x(shop: Shop) -> F64 { 74.0 + 120.0 * F64(shop) }
 pub fn scatter(index: Int, salt: Int) -> F64 {
   (F64(index * 127 + salt * 311).sin() * 43758.5453).floor_mod(1.0)
 }
+
+pub fn between(start: Point, end: Point, share: F64) -> Point { start + (end - start) * share }
+
+// Starts and ends gently, as `share` goes from 0 to 1.
+pub fn eased(share: F64) -> F64 { share * share * (3.0 - 2.0 * share) }
+
+const feathers_per_row = 8
+const row_height = 8.0
+
+// A pile stands to the right of its roof's middle, which leaves room for the shopkeeper.
+pub fn pile_x(shop: Shop) -> F64 { shop_x(shop) + 14.0 }
+pub fn pile_height(feathers: Int) -> F64 { F64(feathers) * row_height / F64(feathers_per_row) }
+
+// Where a feather lies when it has `below` others under it.
+pub fn place_in_pile(shop: Shop, below: Int) -> Point {
+  Point {
+    x: pile_x(shop) + 9.5 * (F64(below % feathers_per_row) - F64(feathers_per_row - 1) / 2.0),
+    y: roof_y - row_height * (F64(below / feathers_per_row) + 0.5),
+  }
+}
+
+// A rounded arch from one point to another, whose middle is `rise` above them.
+pub data Arch { start: Point, end: Point, rise: F64 }
+
+// A throw to the left flies higher and wider, so that it doesn't hide the throw that it answers.
+pub fn arch_between(from: Shop, to: Shop) -> Arch {
+  Arch {
+    start: Point { x: pile_x(from) + 16.0, y: roof_y },
+    end: Point { x: pile_x(to) - 16.0, y: roof_y },
+    rise: 130.0 + 38.0 * F64((to - from).abs()) + (if to < from { 48.0 } else { 0.0 }),
+  }
+}
+
+// The point at `share` of the cubic curve that `path` draws.
+pub fn Arch.at(self, share: F64) -> Point {
+  between(@start, @end, eased(share)) - Point { y: 4.0 * @rise * share * (1.0 - share) }
+}
+
+pub fn Arch.path(self) -> Text {
+  lift = Point { y: @rise * 4.0 / 3.0 }
+  "M{@start.text()} C{(@start - lift).text()} {(@end - lift).text()} {@end.text()}"
+}

@@ -1,7 +1,9 @@
 // The picture that stays on the screen while the story scrolls past it.
+import ./holle { MotherHolle }
 import ./night { Night }
-import ./record { shop_count }
+import ./record { Throw, shop_count }
 import ./script { Cue, scene_after }
+import ./snow { Feathers, Piles }
 import ./street { Shopfront, Skyline, TownHall }
 import ./tally { Tally }
 import ./words
@@ -13,6 +15,8 @@ pub view Stage(night: Night, cue: Cue) {
   live whole_rounds = @rounds.floor().to_int_clamped()
   live landed = cue.feathers_landed(night)
   live scene = scene_after(night.record, @landed, @whole_rounds)
+  live flown = @rounds - F64(@whole_rounds)
+  live airborne = if @flown > 0.0 { @scene.upcoming } else { List<Throw>() }
 
   <div class="stage">
     <div class="drizzle"></div>
@@ -25,6 +29,7 @@ pub view Stage(night: Night, cue: Cue) {
       aria-label="The roofs of {night.street_name}"
     >
       <Skyline/>
+      <MotherHolle shake={cue.through(:shake)}/>
       for shop in 0..shop_count {
         <Shopfront
           shop={shop}
@@ -38,6 +43,8 @@ pub view Stage(night: Night, cue: Cue) {
         figure={@scene.books.official_total().with_commas()}
         unit="in all"
       />
+      <Piles books={@scene.books} airborne={@airborne}/>
+      <Feathers night={night} cue={cue} scene={@scene} flown={@flown}/>
     </svg>
   </div>
 }

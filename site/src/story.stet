@@ -24,7 +24,7 @@ pub view Story(night: Night) {
     }
   }
 
-  <article class="story">
+  <div class="story">
     <Stage night={night} cue={@cue}/>
     <div class="chapters">
       <Opening night={night}/>
@@ -34,7 +34,7 @@ pub view Story(night: Night) {
         </section>
       }
     </div>
-  </article>
+  </div>
 }
 
 fn find_reader() -> Cue {

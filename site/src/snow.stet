@@ -1,0 +1,49 @@
+// The real snow: one shape for each feather, and a bar behind each pile.
+import ./books { Books, replay }
+import ./flight { Pose, perches }
+import ./layout { pile_height, pile_x, roof_y }
+import ./night { Night }
+import ./record { Throw, shop_count }
+import ./script { Cue, Scene }
+
+pub const feather_outline =
+  "M-9 1.2 L-5 0 Q-2 -5 8 -2 Q6 1.6 2.5 2.2 L1.5 0.8 L0.8 2.6 Q-3 2.8 -5 0.9 L-9 1.8 Z"
+
+// `flown` is how far the scene's upcoming shovelfuls have gone, from 0 to 1.
+pub view Feathers(night: Night, cue: Cue, scene: Scene, flown: F64) {
+  live first_perches = perches(replay(night.record.falls, []))
+  live before = perches(scene.books)
+  live after = perches(scene.next_books)
+
+  fn pose_of(feather: Int) -> Pose {
+    if cue.through(:shake) < 1.0 {
+      flight.falling(feather, @first_perches.size, @first_perches[feather], cue.through(:shake))
+    } else {
+      flight.flying(feather, @before[feather], @after[feather], flown)
+    }
+  }
+
+  <g class="feathers">
+    for feather in 0..night.record.falls.size {
+      pose = pose_of(feather)
+      <path
+        class={if pose.thrower is some(shop) { "flying neon-{shop}" }}
+        d={feather_outline}
+        transform={pose.transform()}
+      />
+    }
+  </g>
+}
+
+// The books keep a shovelful on its thrower's roof until it lands, but a pile loses it at once.
+pub view Piles(books: Books, airborne: [Throw]) {
+  for shop in 0..shop_count {
+    gone = airborne.filter(throw => throw.from == shop).sum(throw => throw.size)
+    feathers = books.accounts[shop].pile.size - gone
+    if feathers == 0 { continue }
+    <g class="pile" transform="translate({pile_x(shop)} {roof_y - pile_height(feathers)})">
+      <rect x="-41" width="82" height={pile_height(feathers)} rx="3"/>
+      <text y="-12">"{feathers}"</text>
+    </g>
+  }
+}
