@@ -32,6 +32,17 @@ svg text { font-variant-numeric: tabular-nums }
   text-transform: uppercase;
 }
 
+.chart-label {
+  fill: currentColor;
+  font-size: var(--chart-text);
+  font-weight: 600;
+  text-anchor: middle;
+  paint-order: stroke;
+  stroke: #130f2e;
+  stroke-width: 5;
+  stroke-linejoin: round;
+}
+
 /* Each shop has one colour, which its sign, its arcs and its share of the total all use. */
 .neon-0 { color: #4fe3ff }
 .neon-1 { color: #ffa53d }

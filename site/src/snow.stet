@@ -43,7 +43,7 @@ pub view Piles(books: Books, airborne: [Throw]) {
     if feathers == 0 { continue }
     <g class="pile" transform="translate({pile_x(shop)} {roof_y - pile_height(feathers)})">
       <rect x="-41" width="82" height={pile_height(feathers)} rx="3"/>
-      <text y="-12">"{feathers}"</text>
+      <text class="chart-label" y="-12">"{feathers}"</text>
     </g>
   }
 }

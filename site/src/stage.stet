@@ -1,5 +1,7 @@
 // The picture that stays on the screen while the story scrolls past it.
+import ./arcs { Arcs, Streaks }
 import ./holle { MotherHolle }
+import ./keepers { Keeper, swing }
 import ./night { Night }
 import ./record { Throw, shop_count }
 import ./script { Cue, scene_after }
@@ -30,12 +32,17 @@ pub view Stage(night: Night, cue: Cue) {
     >
       <Skyline/>
       <MotherHolle shake={cue.through(:shake)}/>
+      <Arcs thrown={@scene.thrown} shows_busiest={cue.chapter == :morning}/>
+      <Streaks airborne={@airborne} flown={@flown}/>
       for shop in 0..shop_count {
+        lean = swing(shop, @airborne, @flown)
+        <Keeper shop={shop} trade={night.street[shop]} lean={lean}/>
         <Shopfront
           shop={shop}
           trade={night.street[shop]}
           figure={@scene.books.accounts[shop].entered.with_commas()}
           unit="in the ledger"
+          sign_tilt={if night.street[shop] == :pawnshop { 35.0 * lean } else { 0.0 }}
         />
       }
       <TownHall

@@ -1,0 +1,25 @@
+import test_tabs { css, open_tab }
+import ./reader { read_to }
+
+with test_tabs
+
+test "an arc appears when its first shovelful has landed" {
+  tab = open_tab("/")
+  read_to(tab, "barber", 0.5)
+  expect tab.count(css(".arc")) == 1 and tab.count(css(".streak.neon-2")) == 1
+  expect tab.attribute(css(".arc.neon-1.to-2 .band"), "stroke-width") == "0.75"
+  read_to(tab, "barber", 1.0)
+  expect tab.count(css(".arc")) == 2 and tab.count(css(".streak")) == 0
+
+  // It runs from the barber's roof, which is 257 to 371, to the pawnshop's, which is 497 to 611.
+  path = tab.attribute(css(".arc.neon-2.to-4 .band"), "d") else ""
+  expect path.starts_with("M344.0 590.0") and path.ends_with("552.0 590.0")
+}
+
+test "the weather map has every route, and labels the busiest" {
+  tab = open_tab("/")
+  read_to(tab, "morning", 0.5)
+  expect tab.count(css(".arc")) == 16 and tab.count(css(".arc.faded")) == 15
+  expect tab.attribute(css(".arc.neon-5.to-6:not(.faded) .band"), "stroke-width") == "23.67"
+  expect tab.texts(css(".load")) == ["568 feathers"]
+}
