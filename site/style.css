@@ -21,6 +21,7 @@
 
 html, body, main.dark { background: var(--night); color: var(--snow) }
 main { overflow-x: clip }
+h1, h2, h3, p { margin: 0 }
 h1, h2, h3 { font-family: var(--font-story); font-weight: 700 }
 svg text { font-variant-numeric: tabular-nums }
 

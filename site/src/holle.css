@@ -1,4 +1,6 @@
-.moon { fill: #fff3d1; opacity: 0.14 }
+text { fill: #d9d6f2; font: italic 21px var(--font-story) }
+
+.moon { fill: #8d9dff; opacity: 0.2 }
 .cloud { fill: #6f67ad }
 .dress { fill: #3f7fc4 }
 .arm { fill: none; stroke: #3f7fc4; stroke-width: 13; stroke-linecap: round }

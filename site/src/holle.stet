@@ -1,16 +1,29 @@
 // Mother Holle on her cloud.
 import math { pi }
-import ./layout { Point }
-import ./script { phase }
+import ./layout { Point, between, eased }
+import ./script { Cue, phase }
 
 const quilt_columns = 6
 const quilt_rows = 4
 
-// `shake` is how far that chapter has played. The quilt goes up and down exactly once.
-pub view MotherHolle(shake: F64) {
-  live swing = phase(shake, 0.0, 0.26)
+const centre_stage = Point { x: 430.0, y: 170.0 }
+const backstage = Point { x: 130.0, y: 100.0 }
 
-  <g class="holle" transform="translate(430 165) scale(1.25)">
+// She shakes the quilt exactly once, and then drifts off to sleep through the whole affair.
+pub view MotherHolle(cue: Cue) {
+  live swing = phase(cue.through(:shake), 0.0, 0.26)
+  live retired = eased(cue.through(:survey))
+  live place = between(centre_stage, backstage, @retired)
+
+  <g
+    class="holle"
+    transform="translate({@place.text()}) scale({(1.25 - 0.5 * @retired).to_fixed(3)})"
+  >
+    if cue.chapter == :opening {
+      <text x="82" y="-66">"“Once. I shook it once.”"</text>
+    } else if @retired == 1.0 and cue.through(:brawl) < 1.0 {
+      <text x="40" y="-70" transform="rotate(-12)">"z z Z"</text>
+    }
     <circle class="moon" cy="-48" r="72"/>
     <Portrait/>
     <path

@@ -11,6 +11,14 @@
 
 .picture { position: relative; width: 100%; height: 100%; overflow: visible }
 
+/* Whatever a chapter isn't about steps back. */
+.totals, .routes, .snow { transition: opacity 0.5s }
+.at-opening .totals, .at-verdict .routes, .at-sentence .routes { opacity: 0 }
+.at-audit :is(.routes, .snow), .at-verdict .snow { opacity: 0.1 }
+
+/* The opening doesn't give away what the town's snow is made of. */
+.at-opening :global(.slice) { color: var(--snow) }
+
 .drizzle { position: absolute; inset: -400px -10% 0; rotate: 7deg; background: url(/drizzle.svg) }
 
 @media (prefers-reduced-motion: no-preference) {

@@ -1,5 +1,6 @@
 // The picture that stays on the screen while the story scrolls past it.
 import ./arcs { Arcs, Streaks }
+import ./gauge { Gauge }
 import ./holle { MotherHolle }
 import ./keepers { Keeper, swing }
 import ./night { Night }
@@ -20,9 +21,19 @@ pub view Stage(night: Night, cue: Cue) {
   live flown = @rounds - F64(@whole_rounds)
   live airborne = if @flown > 0.0 { @scene.upcoming } else { List<Throw>() }
 
-  <div class="stage">
+  // The opening shows the town's report, and then the story winds back to the evening before.
+  live is_opening = cue.chapter == :opening
+  live ledgers = if @is_opening { night.morning } else { @scene.books }
+
+  <div class="stage at-{cue.chapter.name}">
     <div class="drizzle"></div>
-    <Tally books={@scene.books} feathers={night.record.falls.size} shovelfuls={@scene.thrown.size}/>
+    <div class="totals">
+      <Tally
+        books={@scene.books}
+        feathers={night.record.falls.size}
+        shovelfuls={@scene.thrown.size}
+      />
+    </div>
     <svg
       class="picture"
       viewBox="0 0 1000 800"
@@ -31,27 +42,32 @@ pub view Stage(night: Night, cue: Cue) {
       aria-label="The roofs of {night.street_name}"
     >
       <Skyline/>
-      <MotherHolle shake={cue.through(:shake)}/>
-      <Arcs thrown={@scene.thrown} shows_busiest={cue.chapter == :morning}/>
-      <Streaks airborne={@airborne} flown={@flown}/>
+      <MotherHolle cue={cue}/>
+      <g class="routes">
+        <Arcs thrown={@scene.thrown} shows_busiest={cue.chapter == :morning}/>
+        <Streaks airborne={@airborne} flown={@flown}/>
+      </g>
       for shop in 0..shop_count {
         lean = swing(shop, @airborne, @flown)
         <Keeper shop={shop} trade={night.street[shop]} lean={lean}/>
         <Shopfront
           shop={shop}
           trade={night.street[shop]}
-          figure={@scene.books.accounts[shop].entered.with_commas()}
+          figure={@ledgers.accounts[shop].entered.with_commas()}
           unit="in the ledger"
           sign_tilt={if night.street[shop] == :pawnshop { 35.0 * lean } else { 0.0 }}
         />
       }
       <TownHall
         minutes={words.minutes_after_noon(@rounds)}
-        figure={@scene.books.official_total().with_commas()}
+        figure={@ledgers.official_total().with_commas()}
         unit="in all"
       />
-      <Piles books={@scene.books} airborne={@airborne}/>
-      <Feathers night={night} cue={cue} scene={@scene} flown={@flown}/>
+      <g class="snow">
+        <Piles books={@scene.books} airborne={@airborne}/>
+        <Feathers night={night} cue={cue} scene={@scene} flown={@flown}/>
+      </g>
+      <Gauge books={@ledgers} cue={cue}/>
     </svg>
   </div>
 }

@@ -1,0 +1,9 @@
+.tube { fill: #ffffff0a; stroke: #ffffff30 }
+.tick { fill: var(--faint); font-size: calc(var(--chart-text) * 0.8); text-anchor: end; dominant-baseline: middle }
+.real { fill: var(--snow) }
+.real, .share { shape-rendering: crispEdges }
+
+.share { fill: currentColor }
+
+.reading rect { fill: var(--night); stroke: var(--official); stroke-width: 1.5 }
+.reading text { fill: var(--official); font-size: 23px; font-weight: 700; text-anchor: middle }

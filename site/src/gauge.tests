@@ -1,0 +1,38 @@
+import test_tabs { css, open_tab }
+import ./reader { numbers, read_to }
+
+with test_tabs
+
+test "the gauge starts modestly, and ends off the top of the screen" {
+  tab = open_tab("/")
+  expect tab.texts(css(".reading")) == ["↑ 9 ft"]
+  read_to(tab, "survey", 0.5)
+  expect tab.texts(css(".reading")) == ["7 in"]
+  expect tab.attribute(css(".gauge .real"), "height") == "89.4"
+
+  read_to(tab, "morning", 0.5)
+  expect tab.texts(css(".reading")) == ["↑ 9 ft"]
+  expect tab.attribute(css(".gauge .real"), "height") == "89.4"
+  var top = tab.bounding_box(css(".gauge .real")).y
+  for slice in tab.bounding_boxes(css(".slice .share")) {
+    expect (slice.y + slice.height - top).abs() < 0.5
+    top = slice.y
+  }
+
+  expect top < 0.0
+}
+
+test "the audit hands every recount back, and leaves the real snow" {
+  tab = open_tab("/")
+  read_to(tab, "audit", 1.0)
+  recounts = [649, 615, 382, 550, 571, 673, 607]
+  expect numbers(tab, ".slice text") == recounts
+  expect tab.texts(css(".reading")) == ["7 in"]
+
+  per_feather = tab.bounding_box(css(".gauge .real")).height / 286.0
+  walls = tab.bounding_boxes(css(".picture .shop .wall"))
+  for shop, slice in tab.bounding_boxes(css(".slice .share")) {
+    expect (slice.height - per_feather * F64(recounts[shop])).abs() < 0.5
+    expect walls[shop].x < slice.x < walls[shop].x + walls[shop].width and slice.y > 0.0
+  }
+}
