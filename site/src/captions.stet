@@ -10,7 +10,7 @@ import ./words { capitalized, spelled, times }
 pub data Caption {
   title: Text,
   body: Text,             // Words between asterisks are highlighted.
-  witness: Shop? = none,  // The shop that offers its excuse.
+  witness: Shop? = none,  // The shop that's quoted under it.
 }
 
 pub fn caption(night: Night, chapter: Chapter) -> Caption {

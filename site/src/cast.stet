@@ -17,6 +17,22 @@ pub table Trade | sign: Str | entry: Str                  | excuse: Str {
   psychic       | "PSYCHIC" | "just as foretold"          | "I knew they were going to, so I retaliated first."
 }
 
+// What the keeper says on being found guilty.
+pub table plea(trade: Trade) -> Str {
+  :baker      => "Thirteen to the dozen. I have always been open about how I count."
+  :barber     => "Can we agree that it looks better from the back?"
+  :pawnshop   => "What would you give me for one sign, lightly used?"
+  :fishmonger => "You should have seen the one that got away."
+  :florist    => "The evidence was planted. Rather well, I thought."
+  :optician   => "I really don’t see it myself."
+  :tailor     => "I have been stitched up."
+  :locksmith  => "By all means, lock me up."
+  :chemist    => "Blizzards are a rare but recognised side effect."
+  :bookseller => "If you must throw the book at me, I can do you a price."
+  :undertaker => "I had hoped that we could bury this."
+  :psychic    => "Well, this is a surprise."
+}
+
 // These three are in every street, and each one throws at the next.
 pub const ring_trades: List<Trade> = [:baker, :barber, :pawnshop]
 

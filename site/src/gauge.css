@@ -3,7 +3,8 @@
 .real { fill: var(--snow) }
 .real, .share { shape-rendering: crispEdges }
 
-.share { fill: currentColor }
+.share { fill: currentColor; transition: fill-opacity 0.4s }
+.excused .share { fill-opacity: 0.3 }
 
 .reading rect { fill: var(--night); stroke: var(--official); stroke-width: 1.5 }
 .reading text { fill: var(--official); font-size: 23px; font-weight: 700; text-anchor: middle }

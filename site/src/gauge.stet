@@ -12,7 +12,7 @@ const width = 56.0
 const usual_foot = 150.0
 const audit_foot = 54.0
 
-pub view Gauge(books: Books, cue: Cue) {
+pub view Gauge(books: Books, cue: Cue, culprit: Shop) {
   live stepped_back = eased(phase(cue.through(:audit), 0.0, 0.25)) - settled(cue)
   live foot = usual_foot + (audit_foot - usual_foot) * @stepped_back
   live per_feather = @foot / F64(feathers_per_foot)
@@ -33,7 +33,9 @@ pub view Gauge(books: Books, cue: Cue) {
     />
   </g>
   for shop in 0..shop_count {
-    <Slice books={books} shop={shop} cue={cue} per_feather={@per_feather}/>
+    <g class.excused={cue.chapter == :verdict and shop != culprit}>
+      <Slice books={books} shop={shop} cue={cue} per_feather={@per_feather}/>
+    </g>
   }
   if @remaining > 0 {
     <Reading feathers={@remaining} top={roof_y - F64(@remaining) * @per_feather}/>

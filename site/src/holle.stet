@@ -1,7 +1,9 @@
 // Mother Holle on her cloud.
 import math { pi }
 import ./layout { Point, between, eased }
+import ./record { Shop }
 import ./script { Cue, phase }
+import ./sentence { pouring_place }
 
 const quilt_columns = 6
 const quilt_rows = 4
@@ -9,15 +11,18 @@ const quilt_rows = 4
 const centre_stage = Point { x: 430.0, y: 170.0 }
 const backstage = Point { x: 130.0, y: 100.0 }
 
-// She shakes the quilt exactly once, and then drifts off to sleep through the whole affair.
-pub view MotherHolle(cue: Cue) {
+// She shakes the quilt exactly once, sleeps through the whole affair, and comes back to pass
+// sentence.
+pub view MotherHolle(cue: Cue, culprit: Shop) {
   live swing = phase(cue.through(:shake), 0.0, 0.26)
   live retired = eased(cue.through(:survey))
-  live place = between(centre_stage, backstage, @retired)
+  live returned = eased(phase(cue.through(:sentence), 0.0, 0.13))
+  live place =
+    between(between(centre_stage, backstage, @retired), pouring_place(culprit), @returned)
 
   <g
     class="holle"
-    transform="translate({@place.text()}) scale({(1.25 - 0.5 * @retired).to_fixed(3)})"
+    transform="translate({@place.text()}) scale({(1.25 - 0.5 * @retired + 0.25 * @returned).to_fixed(3)})"
   >
     if cue.chapter == :opening {
       <text x="82" y="-66">"“Once. I shook it once.”"</text>

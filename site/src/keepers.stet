@@ -5,7 +5,7 @@ import ./layout { roof_y, shop_x }
 import ./record { Shop, Throw }
 import ./script { phase }
 
-table hat(trade: Trade) -> Str {
+pub table hat(trade: Trade) -> Str {
   :baker                                => "M-6 -42 v-6 a5 5 0 1 1 2 -8 a5 5 0 0 1 8 0 a5 5 0 1 1 2 8 v6 Z"
   :undertaker or :pawnshop              => "M-11 -41 v-2 h5 v-14 h12 v14 h5 v2 Z"
   :barber or :florist or :fishmonger    => "M-12 -41 v-2 h5 v-6 h14 v6 h5 v2 Z"

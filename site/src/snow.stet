@@ -5,6 +5,7 @@ import ./layout { pile_height, pile_x, roof_y }
 import ./night { Night }
 import ./record { Throw, shop_count }
 import ./script { Cue, Scene }
+import ./sentence
 
 pub const feather_outline =
   "M-9 1.2 L-5 0 Q-2 -5 8 -2 Q6 1.6 2.5 2.2 L1.5 0.8 L0.8 2.6 Q-3 2.8 -5 0.9 L-9 1.8 Z"
@@ -18,6 +19,8 @@ pub view Feathers(night: Night, cue: Cue, scene: Scene, flown: F64) {
   fn pose_of(feather: Int) -> Pose {
     if cue.through(:shake) < 1.0 {
       flight.falling(feather, @first_perches.size, @first_perches[feather], cue.through(:shake))
+    } else if cue.chapter == :sentence {
+      sentence.sticking(feather, @before.size, @before[feather].place, night.culprit, cue.progress)
     } else {
       flight.flying(feather, @before[feather], @after[feather], flown)
     }

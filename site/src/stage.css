@@ -13,8 +13,8 @@
 
 /* Whatever a chapter isn't about steps back. */
 .totals, .routes, .snow { transition: opacity 0.5s }
-.at-opening .totals, .at-verdict .routes, .at-sentence .routes { opacity: 0 }
-.at-audit :is(.routes, .snow), .at-verdict .snow { opacity: 0.1 }
+.at-opening .totals, .at-verdict :is(.routes, .snow), .at-sentence .routes { opacity: 0 }
+.at-audit :is(.routes, .snow) { opacity: 0.1 }
 
 /* The opening doesn't give away what the town's snow is made of. */
 .at-opening :global(.slice) { color: var(--snow) }

@@ -1,11 +1,13 @@
 // The picture that stays on the screen while the story scrolls past it.
 import ./arcs { Arcs, Streaks }
+import ./books { Books }
 import ./gauge { Gauge }
 import ./holle { MotherHolle }
 import ./keepers { Keeper, swing }
 import ./night { Night }
 import ./record { Throw, shop_count }
 import ./script { Cue, scene_after }
+import ./sentence { Convict, Pitch, coating }
 import ./snow { Feathers, Piles }
 import ./street { Shopfront, Skyline, TownHall }
 import ./tally { Tally }
@@ -20,10 +22,10 @@ pub view Stage(night: Night, cue: Cue) {
   live scene = scene_after(night.record, @landed, @whole_rounds)
   live flown = @rounds - F64(@whole_rounds)
   live airborne = if @flown > 0.0 { @scene.upcoming } else { List<Throw>() }
+  live served = cue.through(:sentence)
 
   // The opening shows the town's report, and then the story winds back to the evening before.
-  live is_opening = cue.chapter == :opening
-  live ledgers = if @is_opening { night.morning } else { @scene.books }
+  live ledgers = if cue.chapter == :opening { night.morning } else { @scene.books }
 
   <div class="stage at-{cue.chapter.name}">
     <div class="drizzle"></div>
@@ -42,32 +44,44 @@ pub view Stage(night: Night, cue: Cue) {
       aria-label="The roofs of {night.street_name}"
     >
       <Skyline/>
-      <MotherHolle cue={cue}/>
+      <MotherHolle cue={cue} culprit={night.culprit}/>
       <g class="routes">
         <Arcs thrown={@scene.thrown} shows_busiest={cue.chapter == :morning}/>
         <Streaks airborne={@airborne} flown={@flown}/>
       </g>
-      for shop in 0..shop_count {
-        lean = swing(shop, @airborne, @flown)
-        <Keeper shop={shop} trade={night.street[shop]} lean={lean}/>
-        <Shopfront
-          shop={shop}
-          trade={night.street[shop]}
-          figure={@ledgers.accounts[shop].entered.with_commas()}
-          unit="in the ledger"
-          sign_tilt={if night.street[shop] == :pawnshop { 35.0 * lean } else { 0.0 }}
-        />
-      }
+      <Shops night={night} cue={cue} ledgers={@ledgers} airborne={@airborne} flown={@flown}/>
       <TownHall
         minutes={words.minutes_after_noon(@rounds)}
         figure={@ledgers.official_total().with_commas()}
         unit="in all"
       />
+      if @served > 0.0 { <Pitch culprit={night.culprit} served={@served}/> }
       <g class="snow">
-        <Piles books={@scene.books} airborne={@airborne}/>
+        if coating(@served) < 1.0 { <Piles books={@scene.books} airborne={@airborne}/> }
         <Feathers night={night} cue={cue} scene={@scene} flown={@flown}/>
       </g>
-      <Gauge books={@ledgers} cue={cue}/>
+      if @served > 0.0 {
+        <Convict culprit={night.culprit} trade={night.street[night.culprit]} served={@served}/>
+      }
+      <Gauge books={@ledgers} cue={cue} culprit={night.culprit}/>
     </svg>
   </div>
+}
+
+view Shops(night: Night, cue: Cue, ledgers: Books, airborne: [Throw], flown: F64) {
+  for shop in 0..shop_count {
+    trade = night.street[shop]
+    lean = swing(shop, airborne, flown)
+    if shop != night.culprit or coating(cue.through(:sentence)) < 0.4 {
+      <Keeper shop={shop} trade={trade} lean={lean}/>
+    }
+    <Shopfront
+      shop={shop}
+      trade={trade}
+      figure={ledgers.accounts[shop].entered.with_commas()}
+      unit="in the ledger"
+      sign_tilt={if trade == :pawnshop { 35.0 * lean } else { 0.0 }}
+      is_dark={cue.chapter == :verdict and shop != night.culprit}
+    />
+  }
 }

@@ -1,6 +1,7 @@
 // The captions, which scroll, and the stage that follows them.
 import page
 import ./captions { caption }
+import ./cast { plea }
 import ./night { Night }
 import ./script { Chapter, Cue, closing_round, phase }
 import ./stage { Stage }
@@ -79,8 +80,9 @@ view Card(night: Night, chapter: Chapter) {
     <h2>{@text.title}</h2>
     <p class="body"><Highlighted night={night} text={@text.body}/></p>
     if @text.witness is some(shop) {
+      trade = night.street[shop]
       <blockquote class="neon-{shop}">
-        <p>"“{night.street[shop].excuse}”"</p>
+        <p>"“{if chapter == :verdict { plea(trade) } else { trade.excuse }}”"</p>
         <cite>"{night.name(shop)}, under oath"</cite>
       </blockquote>
     }

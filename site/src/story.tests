@@ -1,5 +1,5 @@
 // The figures here were worked out from case 1810's record by a separate program.
-import test_tabs { css, open_tab }
+import test_tabs { BoundingBox, BrowserTab, css, open_tab }
 import ./reader { numbers, read_to, tally }
 
 with test_tabs
@@ -27,4 +27,28 @@ test "the ledgers gain each shovelful, and the real number never moves" {
   expect tally(tab) == [286, 4047, 4333]
   expect numbers(tab, ".picture .figure") == [664, 631, 486, 631, 599, 688, 634, 4333]
   expect tab.is_visible("in 123 shovelfuls") and tab.is_visible("or 9 ft")
+}
+
+// The figures, and where each feather, arc and slice is drawn.
+fn snapshot(tab: BrowserTab) -> (List<Text>, List<BoundingBox>) {
+  figures = tab.texts(css(".tally dd, .picture text"))
+  (figures, tab.bounding_boxes(css(".feathers path, .arc, .slice, .gauge .real")))
+}
+
+test "scrolling backward unthrows every shovelful" {
+  set_time_limit(120s)
+  tab = open_tab("/")
+  stops = ["shake", "survey", "pawnshop", "ring", "second_duel", "brawl", "audit", "sentence"]
+  var forward = List<(List<Text>, List<BoundingBox>)>()
+  for chapter in stops {
+    read_to(tab, chapter, 0.6)
+    forward.push(snapshot(tab))
+  }
+
+  read_to(tab, "sentence", 1.0)
+  for at, chapter in reverse stops {
+    expect snapshot(tab) != forward[at]
+    read_to(tab, chapter, 0.6)
+    expect snapshot(tab) == forward[at]
+  }
 }
