@@ -29,3 +29,21 @@ test "seeds differ in their streets and their culprits" {
   expect Set.of(nights.map(night => night.street)).size == 12
   expect Set.of(nights.map(night => night.street[night.culprit])).size >= 4
 }
+
+test "each feather's trail follows the record, from its fall to the roof it lies on" (seed: Int) {
+  set_time_limit(120s)
+  night = invent(seed)
+  var carried = Map<(Int, Shop, Shop), Int>()
+  for feather, trail in night.morning.trails {
+    expect trail[0].shop == night.record.falls[feather]
+    expect night.morning.accounts[trail[trail.size - 1].shop].pile.has(feather)
+    for at in 1..trail.size {
+      carried.get_or_insert((trail[at].round, trail[at - 1].shop, trail[at].shop), 0) += 1
+    }
+  }
+
+  expect carried.size == night.record.throws.size
+  for throw in night.record.throws {
+    expect carried.get((throw.round, throw.from, throw.to)) == throw.size
+  }
+}
