@@ -11,6 +11,7 @@
   --rule: #ffffff22;
   --sky: linear-gradient(#070618, #17113f 45%, #46205c 85%);
   --upright-stage: min(56svh, 80vw + 4.5rem);
+  --gutter: clamp(1rem, 3vw, 4rem);
   --chart-text: 19px;
   --font-story: "Iowan Old Style", "Palatino Linotype", Palatino, Georgia, "Liberation Serif", serif;
   --font-sans: "Avenir Next", "Segoe UI", Helvetica, Arial, sans-serif;

@@ -5,7 +5,7 @@
   position: relative;
   width: var(--captions-width);
   margin-top: -100vh;
-  padding: 0 1rem 25vh clamp(1rem, 3vw, 4rem);
+  padding: 0 1rem 25vh var(--gutter);
 }
 
 .opening { display: grid; gap: 1rem; align-content: center; min-height: 100vh; padding-bottom: 12vh }
