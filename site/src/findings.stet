@@ -21,6 +21,12 @@ pub fn most_counted(books: Books) -> Int? {
   sole_largest(books.trails.map(trail => Int(trail.size)))
 }
 
+// All the feathers, starting with the most counted.
+pub fn by_times_counted(books: Books) -> List<Int> {
+  feathers = List.filled_by(books.trails.size, feather => Int(feather))
+  feathers.sorted_by(feather => -Int(books.trails[feather].size))
+}
+
 fn sole_largest(numbers: [Int]) -> Int? {
   places = List.filled_by(numbers.size, at => at)
   places.find_where(at => places.all(other => other == at or numbers[other] < numbers[at]))

@@ -1,6 +1,7 @@
 // The end of the story, where the reader picks a feather and follows its night.
 import icons { Icon }
 import ./diary
+import ./lineup { Lineup }
 import ./night { Night }
 import ./trace { Trace }
 import ./words { times }
@@ -84,6 +85,7 @@ pub view Tracer(night: Night) {
           on.input={wind_to(value)}
         />
       </div>
+      <Lineup books={night.morning} chosen={@feather} on.pick={pick(value)}/>
     </div>
     <div class="statement">
       <div role="status">
