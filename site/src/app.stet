@@ -1,4 +1,5 @@
 // The Blizzard Inquiry: a scrolling story of how one shake of a quilt became nine feet of snow.
+import ./appendix { Appendix }
 import ./night { invent }
 import ./story { Story }
 import ./tracer { Tracer }
@@ -11,5 +12,6 @@ view Page() {
   <main class="dark">
     <Story night={@inquiry}/>
     <Tracer night={@inquiry}/>
+    <Appendix night={@inquiry}/>
   </main>
 }

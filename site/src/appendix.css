@@ -1,0 +1,12 @@
+.appendix {
+  display: grid;
+  grid-template-columns: minmax(0, 1fr);
+  gap: 0.6rem;
+  max-width: 62rem;
+  margin: 5rem auto 0;
+  padding: 0 var(--gutter);
+}
+
+h2 { font-size: 2rem; line-height: 1.1 }
+.balance { max-width: 42rem; margin-bottom: 0.75rem; color: #d9d6f2; font: 1.15rem / 1.5 var(--font-story) }
+strong { color: white }
