@@ -1,17 +1,41 @@
 // The Blizzard Inquiry: a scrolling story of how one shake of a quilt became nine feet of snow.
+import router
 import ./appendix { Appendix }
 import ./night { invent }
 import ./story { Story }
 import ./tracer { Tracer }
 
 const first_case = 1810
+const cases_on_file = 99_999
 
-view Page() {
-  live inquiry = invent(first_case)
+// The case number is the seed, and it's in the address so that a night can be shared.
+view Page(case: Int = first_case) at "/" {
+  <title>"The Blizzard Inquiry"</title>
+  <Inquiry key={case} seed={case}/>
+}
+
+view Inquiry(seed: Int) {
+  live evidence = invent(seed)
 
   <main class="dark">
-    <Story night={@inquiry}/>
-    <Tracer night={@inquiry}/>
-    <Appendix night={@inquiry}/>
+    <Story night={@evidence}/>
+    <Tracer night={@evidence}/>
+    <Appendix night={@evidence}/>
+    <footer>
+      <p class="stamp">"Case {seed} closed"</p>
+      <p>
+        "Unfortunately, Mother Holle makes her bed every night, and the town has other streets."
+      </p>
+      <button class="primary" on.click={open_another(seed)}>"Open another case"</button>
+      <small>
+        "The case number invents the street and its feuds. This address always tells this night."
+      </small>
+    </footer>
   </main>
+}
+
+fn open_another(current: Int) {
+  var next = current
+  while next == current { next = 1 + Random.below(cases_on_file) }
+  router.push("/?case={next}")
 }

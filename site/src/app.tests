@@ -1,8 +1,53 @@
-import test_tabs { css, open_tab }
+import test_tabs { css, open_tab, wait }
 
 with test_tabs
 
 test "the first case's street is drawn in order" {
   expect open_tab("/").texts(css(".picture .sign"))
     == ["SPECS", "BAKER", "BARBER", "BOOKS", "PAWN", "FISH", "FLORIST"]
+}
+
+test "the address chooses the case" {
+  tab = open_tab("/?case=1817")
+  expect tab.texts(css(".picture .sign"))[..2] == ["PAWN", "FISH"]
+  expect tab.texts(css(".balance strong")) == ["4,347", "4,067", "280"]
+  expect tab.is_visible("It was the optician")
+}
+
+test "a mistyped case number gives the first case" {
+  expect open_tab("/?case=snow").texts(css(".opening .kicker")) == ["Case no. 1810"]
+}
+
+test "another case starts from the top, survives a reload, and can be left by Back" {
+  set_time_limit(120s)
+  tab = open_tab("/")
+  tab.click("Feather 24, counted four times")
+  tab.click("Open another case")
+  wait(1s)
+  expect tab.address().starts_with("/?case=") and tab.count(css(".at-opening")) == 1
+  expect tab.has_text(css(".statement h3"), "forty times") and tab.is_visible("Play")
+
+  story = tab.texts(css(".caption"))
+  tab.reload()
+  expect tab.texts(css(".caption")) == story
+  tab.back()
+  expect tab.texts(css(".caption")) != story and tab.is_visible("It was the fishmonger")
+}
+
+test "the page fits a phone, with the opening below the stage" {
+  tab = open_tab("/")
+  tab.resize(360, 740)
+  expect not tab.overflows_horizontally(css("html"))
+  for box in tab.bounding_boxes(
+    css(".tally > div, .caption, .trace, .lineup, .appendix tbody tr")
+  ) {
+    expect box.x >= 0.0 and box.x + box.width <= 360.0
+  }
+
+  expect not tab.bounding_box(css("h1")).overlaps(tab.bounding_box(css(".stage")))
+}
+
+test "a reader who does things at random can't break it" {
+  set_time_limit(180s)
+  open_tab("/").run_random_steps(25)
 }
