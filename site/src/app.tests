@@ -10,8 +10,8 @@ test "the first case's street is drawn in order" {
 test "the address chooses the case" {
   tab = open_tab("/?case=1817")
   expect tab.texts(css(".picture .sign"))[..2] == ["PAWN", "FISH"]
-  expect tab.texts(css(".balance strong")) == ["4,347", "4,067", "280"]
-  expect tab.is_visible("It was the optician")
+  expect tab.texts(css(".balance strong")) == ["4,349", "4,080", "269"]
+  expect tab.is_visible("It was the pawnshop")
 }
 
 test "a mistyped case number gives the first case" {

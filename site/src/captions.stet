@@ -94,7 +94,7 @@ fn pawnshop(night: Night, scene: Scene) -> Caption {
   throw = scene.thrown[2]
   Caption {
     title: "The pawnshop has a loose sign",
-    body: "It creaks, tips, and catapults {figure(throw.size)} feathers back over "
+    body: "It creaks, and tips the lot, {figure(throw.size)} feathers in all, back over "
       + "{named(night, throw.to)}. He does not recognise them. Shocking weather, he thinks, and "
       + "brings the total to {figure(scene.books.official_total())}.",
     witness: throw.from,

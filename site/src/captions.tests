@@ -48,3 +48,17 @@ expect highlights(:verdict) == "barber | twice | 215 | 5 in | 7 in"
 expect highlights(:sentence) == "280 | barber"
 expect caption(small_night(), :first_duel).witness == 4
 expect caption(small_night(), :verdict).title == "It was the barber"
+
+test "every seed has all of its captions, and leaves nothing unexplained" (seed: Int) {
+  set_time_limit(120s)
+  case = night.invent(seed)
+  for chapter in Chapter.all {
+    body = caption(case, chapter).body
+    expect body.bytes.count(byte => byte == '*') % 2 == 0
+
+    // The captions put their nouns in the plural.
+    expect not body.contains("*1*")
+  }
+
+  expect caption(case, :audit).body.ends_with("unexplained: *0*.")
+}

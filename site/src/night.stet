@@ -35,6 +35,9 @@ pub fn invent(seed: Int) -> Night {
     quarrels = feuds.invent(edit rng, street)
     falls = shake_quilt(edit rng)
     throws = quarrels.fight(edit rng, falls, reported_feet * feathers_per_foot)
+
+    // The pawnshop's sign has to tip back at least the whole of the barber's first load.
+    if throws[2].size < throws[1].size { continue }
     morning = replay(falls, throws)
     culprit = findings.culprit(morning) else continue
     star = findings.most_counted(morning) else continue

@@ -12,6 +12,7 @@ test "every seed tells the story that the town reported" (seed: Int) {
     throws[..3].map(throw => "{throw.round}: {night.name(throw.from)}, {night.name(throw.to)}")
   expect opening
     == ["1: the baker, the barber", "2: the barber, the pawnshop", "3: the pawnshop, the baker"]
+  expect throws[2].size >= throws[1].size
   expect throws.all(throw => throw.size >= 1)
   expect night.last_round() > night.feuds.brawl_round
 
