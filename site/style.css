@@ -6,6 +6,7 @@
   color-scheme: dark;
   --night: #080618;
   --snow: #f4f6ff;
+  --prose: #d9d6f2;
   --faint: #a9a5cc;
   --official: #ffd9a0;
   --rule: #ffffff22;
@@ -19,6 +20,17 @@
 
 /* A phone shrinks the pictures, so their labels start larger. */
 @media (width < 40rem) { :root { --chart-text: 29px } }
+
+/* The look's controls and table take the colours of the night. */
+:root, main.dark {
+  --background: var(--night);
+  --card: var(--night);
+  --muted: #1a1540;
+  --accent: #352c75;
+  --secondary: #27205a;
+  --muted-foreground: var(--faint);
+  --border: var(--rule);
+}
 
 html, body, main.dark { background: var(--night); color: var(--snow) }
 main { overflow-x: clip }

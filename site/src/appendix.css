@@ -8,5 +8,5 @@
 }
 
 h2 { font-size: 2rem; line-height: 1.1 }
-.balance { max-width: 42rem; margin-bottom: 0.75rem; color: #d9d6f2; font: 1.15rem / 1.5 var(--font-story) }
+.balance { max-width: 42rem; margin-bottom: 0.75rem; color: var(--prose); font: 1.15rem / 1.5 var(--font-story) }
 strong { color: white }

@@ -29,7 +29,7 @@ pub view Appendix(night: Night) {
     column("fell", "From the quilt"),
     column("received", "From neighbours"),
     column("entered", "In the ledger"),
-    column("thrown", "Thrown on"),
+    column("thrown", "Thrown off"),
     column("left", "Left on the roof"),
   ]
   live ledgers = data_table.table(rows(night), row => row.name, @columns, default_sort: "-thrown")
@@ -40,7 +40,7 @@ pub view Appendix(night: Night) {
     <p class="balance">
       "The ledgers come to " <strong>{night.morning.official_total().with_commas()}</strong>
       ". Take away the " <strong>{night.morning.recounts().with_commas()}</strong>
-      " that were thrown on to somebody else, and you have the "
+      " that were thrown off one roof and counted again on another, and you have the "
       <strong>{night.morning.real_total().with_commas()}</strong>
       " that lay on the roofs in the morning."
     </p>

@@ -62,7 +62,8 @@ fn survey(scene: Scene) -> Caption {
   Caption {
     title: "A modest fall",
     body: "Each roof has between {figure(piles[0])} and {figure(piles[piles.size - 1])}. By law, a "
-      + "shop enters every feather that lands on it in a ledger. The town hall adds up the ledgers, "
+      + "shop enters every feather that lands on it in a ledger, whose total is under its door. "
+      + "The town hall adds those up, "
       + "at {feathers_per_inch} feathers to the inch, and gets *{depth(scene.books.official_total())}*. "
       + "This is the last time that it will be right.",
   }

@@ -7,4 +7,4 @@
 .excused .share { fill-opacity: 0.3 }
 
 .reading rect { fill: var(--night); stroke: var(--official); stroke-width: 1.5 }
-.reading text { fill: var(--official); font-size: 23px; font-weight: 700; text-anchor: middle }
+.reading text { fill: var(--official); font-size: max(23px, var(--chart-text) * 0.9); font-weight: 700; text-anchor: middle }

@@ -1,4 +1,4 @@
-text { fill: #d9d6f2; font: italic 21px var(--font-story) }
+text { fill: var(--prose); font: italic 21px var(--font-story) }
 
 .moon { fill: #8d9dff; opacity: 0.2 }
 .cloud { fill: #6f67ad }

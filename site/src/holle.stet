@@ -27,7 +27,7 @@ pub view MotherHolle(cue: Cue, culprit: Shop) {
     if cue.chapter == :opening {
       <text x="82" y="-66">"“Once. I shook it once.”"</text>
     } else if @retired == 1.0 and cue.through(:brawl) < 1.0 {
-      <text x="40" y="-70" transform="rotate(-12)">"z z Z"</text>
+      <text x="62" y="-62" transform="rotate(-12)">"z z Z"</text>
     }
     <circle class="moon" cy="-48" r="72"/>
     <Portrait/>

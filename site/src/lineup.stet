@@ -10,7 +10,7 @@ pub view Lineup(books: Books, chosen: Int, on.pick: Int) {
 
   <fieldset class="lineup">
     <legend>
-      "Pick from all {@ranked.size}. They stand by how often they were counted, in the colour of their first roof."
+      "Pick from all {@ranked.size}. The most counted come first, and each has the colour of the roof it fell on."
     </legend>
     <div class="suspects">
       for rank, feather in @ranked key feather {

@@ -8,7 +8,8 @@ import ./script { Cue, Scene }
 import ./sentence
 
 pub const feather_outline =
-  "M-9 1.2 L-5 0 Q-2 -5 8 -2 Q6 1.6 2.5 2.2 L1.5 0.8 L0.8 2.6 Q-3 2.8 -5 0.9 L-9 1.8 Z"
+  "M-9 1.4 L-5.6 .4 Q-4 -2.4 -1.4 -3 L-1.8 -1 L.2 -3.4 Q5 -4.2 9 -3 Q7 -.2 4.8 .7 L1.6 -.4 "
+    + "L3.2 1.4 Q1 2.1 -.4 2.1 L-3 .8 L-2 2.2 Q-4 2 -5.4 1.1 L-9 2 Z"
 
 // `flown` is how far the scene's upcoming shovelfuls have gone, from 0 to 1.
 pub view Feathers(night: Night, cue: Cue, scene: Scene, flown: F64) {

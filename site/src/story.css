@@ -18,7 +18,7 @@ h1 {
   text-shadow: 0 0 0.5em #8d9dff99;
 }
 
-.lede { font: clamp(1.1rem, 1.7vw, 1.6rem) / 1.45 var(--font-story); color: #d9d6f2 }
+.lede { font: clamp(1.1rem, 1.7vw, 1.6rem) / 1.45 var(--font-story); color: var(--prose) }
 .prompt { color: var(--official); font-size: 1.05rem; font-weight: 600 }
 .prompt span { display: inline-block; width: 1.5rem }
 
@@ -39,10 +39,13 @@ section { padding-bottom: 2rem }
   border: 1px solid var(--rule);
   border-radius: 14px;
   background: #0c0922e6;
+  transition: opacity 0.4s;
 }
 
+.read .caption { opacity: 0.5 }
+
 h2 { font-size: clamp(1.3rem, 2.1vw, 2.1rem); line-height: 1.15 }
-.body { font: clamp(1.02rem, 1.45vw, 1.35rem) / 1.5 var(--font-story); color: #d9d6f2 }
+.body { font: clamp(1.02rem, 1.45vw, 1.35rem) / 1.5 var(--font-story); color: var(--prose) }
 strong { color: white }
 
 blockquote { margin: 0.3rem 0 0; padding-left: 0.9rem; border-left: 3px solid currentColor }

@@ -30,7 +30,11 @@ pub view Story(night: Night) {
     <div class="chapters">
       <Opening night={night}/>
       for chapter in Chapter.all if chapter != :opening {
-        <section id="chapter-{chapter.name}" style.min-height="{chapter.length}vh">
+        <section
+          id="chapter-{chapter.name}"
+          class.read={Int(chapter) < Int(@cue.chapter)}
+          style.min-height="{chapter.length}vh"
+        >
           <Card night={night} chapter={chapter}/>
         </section>
       }

@@ -60,9 +60,9 @@ fn perch(arrival: Arrival) -> Point { Point { x: pile_x(arrival.shop), y: roof_y
 // Each repeat of a route flies a little higher, so that every flight can be seen.
 fn leg(trail: [Arrival], flight: Int) -> Arch {
   (from, to) = (trail[flight], trail[flight + 1])
-  var rise = 0.52 * arch_between(from.shop, to.shop).rise
+  var rise = 0.48 * arch_between(from.shop, to.shop).rise
   for earlier in 0..flight {
-    if trail[earlier].shop == from.shop and trail[earlier + 1].shop == to.shop { rise += 6.0 }
+    if trail[earlier].shop == from.shop and trail[earlier + 1].shop == to.shop { rise += 5.0 }
   }
 
   Arch { start: perch(from), end: perch(to), rise }

@@ -17,7 +17,7 @@ h2 { font-size: 2rem; line-height: 1.1 }
 
 .statement { grid-area: statement; display: flex; flex-direction: column; gap: 0.75rem }
 h3 { font-size: 1.25rem }
-.statement p { color: #d9d6f2; font: 1.05rem / 1.4 var(--font-story) }
+.statement p { color: var(--prose); font: 1.05rem / 1.4 var(--font-story) }
 
 /* The diary takes the height that's left beside the picture, and scrolls. */
 .diary {
@@ -30,7 +30,7 @@ h3 { font-size: 1.25rem }
   font-size: 0.875rem;
 }
 
-li { display: grid; grid-template-columns: 4.4rem 1fr; margin: 0; padding: 0.45rem 0 }
+li { display: grid; grid-template-columns: 4.8rem 1fr; margin: 0; padding: 0.45rem 0 }
 li + li { border-top: 1px solid var(--rule) }
 time { font-weight: 600 }
 .ahead { opacity: 0.55 }
