@@ -16,6 +16,14 @@ test "an arc appears when its first shovelful has landed" {
   expect path.starts_with("M344.0 590.0") and path.ends_with("552.0 590.0")
 }
 
+test "the pawnshop's sign tips toward the baker, and its arc points that way" {
+  tab = open_tab("/")
+  read_to(tab, "pawnshop", 0.35)
+  expect tab.attribute(css(".picture .neon-4 .sign"), "transform") == "rotate(-35.0 0 28)"
+  read_to(tab, "pawnshop", 1.0)
+  expect tab.attribute(css(".arc.neon-4.to-1 .arrow"), "d") == "M4 -6 L-4 0 L4 6"
+}
+
 test "the weather map has every route, and labels the busiest" {
   tab = open_tab("/")
   read_to(tab, "morning", 0.5)

@@ -20,6 +20,9 @@ test "the gauge starts modestly, and ends off the top of the screen" {
   }
 
   expect top < 0.0
+
+  // A foot is 480 feathers, on the same scale as the real 286.
+  expect tab.attribute(css(".tick", text: "2 ft –"), "y")?.to_float() == -300.0
 }
 
 test "the audit hands every recount back, and leaves the real snow" {

@@ -12,6 +12,8 @@ test "the piles grow as the feathers land" {
   expect tally(tab) == [286, 286 - landed, landed]
   read_to(tab, "survey", 0.5)
   expect numbers(tab, ".picture .pile") == [52, 40, 36, 36, 39, 47, 36]
+  bars = tab.bounding_boxes(css(".pile rect"))
+  expect (bars[0].height / bars[1].height - 52.0 / 40.0).abs() < 0.001
 }
 
 test "the baker's shovelful flies in his colour, and lands on the barber" {

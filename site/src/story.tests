@@ -29,6 +29,16 @@ test "the ledgers gain each shovelful, and the real number never moves" {
   expect tab.is_visible("in 123 shovelfuls") and tab.is_visible("or 9 ft")
 }
 
+test "the captions and the town hall's clock keep the record's time" {
+  tab = open_tab("/")
+  expect tab.texts(css(".caption .kicker"))[1..9] == [
+    "9:00 pm", "9:09 pm", "9:18 pm", "9:27 pm", "Until 10:48 pm", "Until 12:09 am", "Until 1:12 am",
+    "Until 4:48 am",
+  ]
+  read_to(tab, "morning", 0.5)
+  expect tab.attribute(css(".picture .clock path:first-of-type"), "transform") == "rotate(504.0)"
+}
+
 // The figures, and where each feather, arc and slice is drawn.
 fn snapshot(tab: BrowserTab) -> (List<Text>, List<BoundingBox>) {
   figures = tab.texts(css(".tally dd, .picture text"))
