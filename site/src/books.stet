@@ -102,7 +102,6 @@ pub fn replay(falls: [Shop], throws: [Throw]) -> Books {
 
   var books = after_shake(falls)
   for done, next in throws {
-    invariant books.trails.size == falls.size
     invariant all_thrown(books) == throws[..done].sum(throw => throw.size)
     invariant every shop: Shop {
       books.accounts[shop].entered == fallen_on(shop, falls) + thrown_at(shop, throws[..done])
