@@ -24,6 +24,7 @@
 /* The look's controls and table take the colours of the night. */
 :root, main.dark {
   --background: var(--night);
+  --foreground: var(--snow);
   --card: var(--night);
   --muted: #1a1540;
   --accent: #352c75;
