@@ -25,6 +25,7 @@
 :root, main.dark {
   --background: var(--night);
   --foreground: var(--snow);
+  --primary-text: #c9b5ff;
   --card: var(--night);
   --muted: #1a1540;
   --accent: #352c75;
