@@ -22,11 +22,9 @@
 @media (width < 40rem) { :root { --chart-text: 29px } }
 
 /* The look's controls and table take the colours of the night. */
-:root, main.dark {
-  --background: var(--night);
-  --foreground: var(--snow);
-  --primary-text: #c9b5ff;
-  --card: var(--night);
+:root, main.dark { --background: var(--night); --card: var(--night) }
+
+main.dark {
   --muted: #1a1540;
   --accent: #352c75;
   --secondary: #27205a;
