@@ -37,6 +37,8 @@ it has such a one. That the search ends is only tested.
   reaches nine feet, so the gauge may read a few inches over.
 - A recount is blamed on the shop that threw the feather, and not on the one that wrote it down.
 - A shovelful is counted when it lands. A caption gives the figures for the end of its chapter.
+- If routes tie for the busiest, as in case 27, the weather map lights and labels them all, and its
+  caption names them all.
 - The piles on the roofs are drawn at a larger scale than the town hall's gauge.
 - A case number that can't be read gives case 1810.
 - With reduced motion, the drizzle stops and a picked feather doesn't play by itself.

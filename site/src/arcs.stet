@@ -5,21 +5,25 @@ import ./record { Throw }
 
 const feathers_per_unit_of_width = 24.0
 
-// With `shows_busiest`, that route is labelled and the others fade.
+// With `shows_busiest`, the busiest routes are labelled and the others fade.
 pub view Arcs(thrown: [Throw], shows_busiest: Bool) {
   live used = routes(thrown)
-  live chosen = if shows_busiest { busiest(@used) } else { none }
+  live chosen = if shows_busiest { busiest(@used) } else { List<Route>() }
 
   for route in @used key (route.from, route.to) {
-    <Arc route={route} is_faded={shows_busiest and @chosen != route}/>
+    <Arc route={route} is_faded={shows_busiest and not @chosen.has(route)}/>
   }
-  if @chosen is some(route) {
+
+  // Routes that tie may be neighbours, and then there's only room for their numbers.
+  unit = if @chosen.size == 1 { " feathers" } else { "" }
+
+  for route in @chosen key (route.from, route.to) {
     <text
       class="load chart-label neon-{route.from}"
       y="-24"
       transform="translate({arch_between(route.from, route.to).at(0.5).text()})"
     >
-      "{route.feathers.with_commas()} feathers"
+      "{route.feathers.with_commas()}{unit}"
     </text>
   }
 }

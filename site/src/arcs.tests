@@ -30,4 +30,30 @@ test "the weather map has every route, and labels the busiest" {
   expect tab.count(css(".arc")) == 16 and tab.count(css(".arc.faded")) == 15
   expect tab.attribute(css(".arc.neon-5.to-6:not(.faded) .band"), "stroke-width") == "23.67"
   expect tab.texts(css(".load")) == ["568 feathers"]
+  expect tab.has_text(
+    css("#chapter-morning .body"),
+    "The prevailing wind blew from the fishmonger to the florist, and carried 568 feathers. ",
+  )
+}
+
+test "routes that tie for the busiest are all lit, labelled and named" {
+  tab = open_tab("/?case=27")
+  read_to(tab, "morning", 0.5)
+  expect tab.count(css(".arc")) == 19 and tab.count(css(".arc.faded")) == 17
+  expect tab.count(css(".arc.neon-4.to-2:not(.faded), .arc.neon-0.to-1:not(.faded)")) == 2
+  expect tab.texts(css(".load.neon-4, .load.neon-0")) == ["423", "423"]
+  expect tab.has_text(
+    css("#chapter-morning .body"),
+    "The prevailing winds blew from the pawnshop to the baker and from the fishmonger to the "
+      + "undertaker, and carried 423 feathers each. ",
+  )
+}
+
+// The two routes are side by side in case 1227, and one is above the other in case 224.
+test "the labels of tied routes stay apart on a phone" {
+  tab = open_tab("/?case={each(1227, 224)}")
+  tab.resize(360, 800)
+  read_to(tab, "morning", 0.5)
+  labels = tab.bounding_boxes(css(".load"))
+  expect labels.size == 2 and not labels[0].overlaps(labels[1])
 }

@@ -1,7 +1,7 @@
 // The words of each chapter. Their figures are those of the books when that chapter ends.
 import ./depth { depth, feathers_per_foot, feathers_per_inch }
 import ./feuds { Duel }
-import ./findings
+import ./findings { Route }
 import ./night { Night }
 import ./record { Shop }
 import ./script { Chapter, Scene, closing_round, scene_after }
@@ -135,13 +135,21 @@ fn brawl(night: Night, scene: Scene) -> Caption {
 
 fn morning(night: Night, scene: Scene) -> Caption {
   routes = findings.routes(scene.thrown)
-  busiest = findings.busiest(routes) else panic("every night has a throw")
   Caption {
     title: "The weather map",
     body: "Here is the whole storm: {figure(scene.thrown.size)} shovelfuls along {figure(routes.size)} "
-      + "routes. The prevailing wind blew from {named(night, busiest.from)} to "
-      + "{named(night, busiest.to)}, and carried {figure(busiest.feathers)} feathers. "
+      + "routes. {prevailing_winds(night, findings.busiest(routes))} "
       + "The street only ever had {figure(scene.books.real_total())}.",
+  }
+}
+
+fn prevailing_winds(night: Night, busiest: [Route]) -> Text {
+  winds = busiest.map(route => "from {named(night, route.from)} to {named(night, route.to)}")
+  load = figure(busiest[0].feathers)
+  if winds.size == 1 {
+    "The prevailing wind blew {winds[0]}, and carried {load} feathers."
+  } else {
+    "The prevailing winds blew {winds.join(" and ")}, and carried {load} feathers each."
   }
 }
 

@@ -50,4 +50,15 @@ pub fn routes(throws: [Throw]) -> List<Route> {
   found
 }
 
-pub fn busiest(among: [Route]) -> Route? { among.max_by(route => route.feathers) }
+// The route that carried the most feathers, or all those that tie for it.
+pub fn busiest(among: [Route]) -> List<Route> {
+  claim every route: Route {
+    result.has(route)
+      == (among.has(route) and every other in among { other.feathers <= route.feathers })
+  }
+
+  claim result.is_empty() == among.is_empty()
+
+  heaviest = among.max_by(route => route.feathers) else return []
+  among.filter(route => route.feathers == heaviest.feathers)
+}

@@ -24,3 +24,10 @@ test "each direction between two roofs is a route of its own" {
     Route { from: 0, to: 2, shovelfuls: 1, feathers: 1 },
   ]
 }
+
+test "the busiest route carried the most feathers, and shares the title in a tie" {
+  throws = [throw(0, 1, 2), throw(0, 1, 2), throw(1, 0, 5), throw(2, 3, 1), throw(0, 1, 1)]
+  expect busiest(routes(throws[..4])).map(route => (route.from, route.to)) == [(1, 0)]
+  expect busiest(routes(throws)).map(route => (route.from, route.to)) == [(0, 1), (1, 0)]
+  expect busiest([]).is_empty()
+}
