@@ -1,6 +1,6 @@
 // What an inquiry can work out from the record: who is to blame, and where the snow went.
 import ./books { Books }
-import ./record { Shop, Throw, shop_count }
+import ./record { Shop, Throw, shop_count, shovelfuls_along, thrown_along }
 
 // All the traffic from one roof to another.
 pub data Route { from: Shop, to: Shop, shovelfuls: Int, feathers: Int }
@@ -36,9 +36,17 @@ fn sole_largest(numbers: [Int]) -> Int? {
 pub fn routes(throws: [Throw]) -> List<Route> {
   // The flow chart leaves out no recount, and invents none.
   claim result.sum(route => route.feathers) == throws.sum(throw => throw.size)
+  claim charts(result, throws)
 
   var found = List<Route>()
-  for throw in throws {
+  for done, throw in throws {
+    invariant charts(found, throws[..done])
+    invariant every later in 0..found.size {
+      every earlier in 0..later {
+        found[earlier].from != found[later].from or found[earlier].to != found[later].to
+      }
+    }
+
     if found.find_where(route => route.from == throw.from and route.to == throw.to) is some(at) {
       found[at].shovelfuls += 1
       found[at].feathers += throw.size
@@ -48,6 +56,22 @@ pub fn routes(throws: [Throw]) -> List<Route> {
   }
 
   found
+}
+
+// A route is listed once if it was used, and otherwise not at all. It has just its own shovelfuls,
+// and their feathers.
+spec fn charts(listed: [Route], throws: [Throw]) -> Bool {
+  is_each_listed_once = every from: Shop {
+    every to: Shop {
+      listed.count(route => route.from == from and route.to == to)
+        == min(1, shovelfuls_along(from, to, throws))
+    }
+  }
+
+  is_each_listed_once and every route in listed {
+    route.feathers == thrown_along(route.from, route.to, throws)
+      and route.shovelfuls == shovelfuls_along(route.from, route.to, throws)
+  }
 }
 
 // The route that carried the most feathers, or all those that tie for it.

@@ -15,7 +15,7 @@ pub data Record {
   throws: List<Throw>,
 }
 
-// These say what a shop's figures should be, for the claims about the books.
+// These say what a shop's or a route's figures should be, for the claims about them.
 pub spec fn fallen_on(shop: Shop, falls: [Shop]) -> Int { falls.count(roof => roof == shop) }
 
 pub spec fn thrown_at(shop: Shop, throws: [Throw]) -> Int {
@@ -24,4 +24,14 @@ pub spec fn thrown_at(shop: Shop, throws: [Throw]) -> Int {
 
 pub spec fn thrown_by(shop: Shop, throws: [Throw]) -> Int {
   throws.sum(throw => if throw.from == shop { throw.size } else { 0 })
+}
+
+pub spec fn thrown_along(from: Shop, to: Shop, throws: [Throw]) -> Int {
+  claim if shovelfuls_along(from, to, throws) == 0 { result == 0 }
+
+  throws.sum(throw => if throw.from == from and throw.to == to { throw.size } else { 0 })
+}
+
+pub spec fn shovelfuls_along(from: Shop, to: Shop, throws: [Throw]) -> Int {
+  throws.count(throw => throw.from == from and throw.to == to)
 }
