@@ -95,6 +95,7 @@ spec fn only_for(chosen: Shop, shop: Shop, feathers: Int) -> Int {
 pub fn replay(falls: [Shop], throws: [Throw]) -> Books {
   claim result.real_total() == falls.size
   claim result.recounts() == throws.sum(throw => throw.size)
+  claim result.official_total() == falls.size + throws.sum(throw => throw.size)
   claim every shop: Shop {
     result.accounts[shop].entered == fallen_on(shop, falls) + thrown_at(shop, throws)
       and result.accounts[shop].thrown == thrown_by(shop, throws)

@@ -40,11 +40,32 @@ fn pair_off(edit rng: Rng) -> List<(Shop, Shop)> {
 
 // Plays the feuds out, and stops at the shovelful that brings the official total to `limit`.
 pub fn Feuds.fight(self, edit rng: Rng, falls: [Shop], limit: Int) -> List<Throw> {
+  claim falls.size + result.sum(throw => throw.size) >= limit
+  claim if falls.size < limit {
+    falls.size + result[..result.size - 1].sum(throw => throw.size) < limit
+  }
+
+  claim every throw in result { 1 <= throw.size <= falls.size }
+
   var piles = List.filled_by(shop_count, shop => Int(falls.count(roof => roof == shop)))
   var throws = List<Throw>(), total: Int = falls.size, round = 0
   loop {
+    invariant total == falls.size + throws.sum(throw => throw.size)
+    invariant falls.size >= limit or total < limit
+    invariant piles.size == shop_count
+      and piles.sum() == falls.size
+      and piles.all(pile => pile >= 0)
+    invariant every throw in throws { 1 <= throw.size <= falls.size }
+
     round += 1
     for (from, to) in @aims(edit rng, round, piles) {
+      invariant total == falls.size + throws.sum(throw => throw.size)
+      invariant falls.size >= limit or total < limit
+      invariant piles.size == shop_count
+        and piles.sum() == falls.size
+        and piles.all(pile => pile >= 0)
+      invariant every throw in throws { 1 <= throw.size <= falls.size }
+
       if piles[from] == 0 { continue }
       size = (piles[from] * rng.between(35, 80)).ceil_div(100)
       throws.push(Throw { round, from, to, size })

@@ -18,11 +18,23 @@ pub fn culprit(books: Books) -> Shop? {
 
 // The feather that was counted more often than any other, if there is one.
 pub fn most_counted(books: Books) -> Int? {
+  claim if result is some(feather) { 0 <= feather < books.trails.size }
+  claim every feather in 0..books.trails.size {
+    (result == feather) == every other in 0..books.trails.size {
+      other == feather or books.trails[other].size < books.trails[feather].size
+    }
+  }
+
   sole_largest(books.trails.map(trail => Int(trail.size)))
 }
 
 // All the feathers, starting with the most counted.
 pub fn by_times_counted(books: Books) -> List<Int> {
+  claim is_permutation(result, range_list(0, books.trails.size))
+  claim every rank in 1..result.size {
+    books.trails[result[rank - 1]].size >= books.trails[result[rank]].size
+  }
+
   feathers = List.filled_by(books.trails.size, feather => Int(feather))
   feathers.sorted_by(feather => -Int(books.trails[feather].size))
 }

@@ -28,6 +28,16 @@ pub fn invent(seed: Int) -> Night {
   claim identical(result.morning, replay(result.record.falls, result.record.throws))
   claim findings.culprit(result.morning) == result.culprit
 
+  // The star was counted forty times, and every other feather fewer.
+  claim 0 <= result.star < result.morning.trails.size
+  claim every feather, trail in result.morning.trails {
+    if feather == result.star { trail.size == 40 } else { trail.size < 40 }
+  }
+
+  // A few hundred feathers are reported as nine feet and some inches, at 40 to the inch.
+  claim 260 <= result.morning.real_total() <= 350
+  claim 9 * 12 * 40 <= result.morning.official_total() < 10 * 12 * 40
+
   var rng = random.new(seed)
   street_name = cast.street_names[rng.below(cast.street_names.size)]
   street = invent_street(edit rng)
