@@ -26,6 +26,18 @@ pub type Books {
     == @trails.size + @accounts.sum(account => account.thrown)
   // The feathers' own trails add up to that total too.
   claim @trails.sum(trail => trail.size) == @accounts.sum(account => account.entered)
+  // A feather's trail ends at the roof that it lies on.
+  claim every shop: Shop {
+    every feather in @accounts[shop].pile {
+      0 <= feather < @trails.size and @trails[feather].last()?.shop == shop
+    }
+  }
+  // The trails visit each shop just as often as its ledger says.
+  claim every shop: Shop { visits(shop, @trails) == @accounts[shop].entered }
+
+spec fn visits(shop: Shop, trails: [List<Arrival>]) -> Int {
+  trails.sum(trail => trail.count(arrival => arrival.shop == shop))
+}
 
 spec fn copies(feather: Int, accounts: [Account]) -> Int {
   accounts.sum(account => account.pile.count(other => other == feather))
@@ -56,6 +68,8 @@ fn Books.move_top_feather(edit self, throw: Throw) {
   claim shows_move(old self, self, throw, 1)
 
   feather = @accounts[throw.from].pile.pop() else panic("a bare roof has nothing to throw")
+  prove copies(feather, @accounts) == 0
+  prove every shop: Shop { not @accounts[shop].pile.has(feather) }
   @accounts[throw.from].thrown += 1
   @accounts[throw.to].pile.push(feather)
   @accounts[throw.to].entered += 1
