@@ -1,5 +1,7 @@
 // Where the feathers really are, and what the shopkeepers have written down about them.
-import ./record { Shop, Throw, fallen_on, shop_count, thrown_at, thrown_by }
+import ./record {
+  Shop, Throw, fallen_on, pile_on, shop_count, shovelled, thrown_at, thrown_by, top_of,
+}
 
 pub data Account {
   pile: List<Int> = [],  // The feathers on the roof, from the bottom up.
@@ -59,6 +61,12 @@ fn Books.land(edit self, roof: Shop) {
       and @accounts[shop].thrown == (old @accounts)[shop].thrown
   }
 
+  claim @trails == old @trails + [[Arrival { shop: roof, round: 0 }]]
+  claim every shop: Shop {
+    pile = (old @accounts)[shop].pile
+    @accounts[shop].pile == if shop == roof { pile + [old @trails.size] } else { pile }
+  }
+
   @accounts[roof].pile.push(@trails.size)
   @accounts[roof].entered += 1
   @trails.push([Arrival { shop: roof, round: 0 }])
@@ -66,6 +74,7 @@ fn Books.land(edit self, roof: Shop) {
 
 fn Books.move_top_feather(edit self, throw: Throw) {
   claim shows_move(old self, self, throw, 1)
+  claim has_moved(old self, self, throw, 1)
 
   feather = @accounts[throw.from].pile.pop() else panic("a bare roof has nothing to throw")
   prove copies(feather, @accounts) == 0
@@ -79,9 +88,11 @@ fn Books.move_top_feather(edit self, throw: Throw) {
 // A shovelful turns over in the air, so the feather that was on top lands first.
 fn Books.shovel(edit self, throw: Throw) {
   claim shows_move(old self, self, throw, throw.size)
+  claim has_moved(old self, self, throw, throw.size)
 
   for moved in 0..throw.size {
     invariant shows_move(old self, self, throw, moved)
+    invariant has_moved(old self, self, throw, moved)
 
     @move_top_feather(throw)
   }
@@ -96,6 +107,42 @@ spec fn shows_move(before: Books, after: Books, throw: Throw, moved: Int) -> Boo
       now.entered == was.entered + only_for(throw.to, shop, moved)
         and now.thrown == was.thrown + only_for(throw.from, shop, moved)
     }
+}
+
+// Whether the thrower's top `moved` feathers, and no others, have changed roofs and been recounted.
+spec fn has_moved(before: Books, after: Books, throw: Throw, moved: Int) -> Bool {
+  load = top_of(before.accounts[throw.from].pile, moved)
+  are_piles_right = every shop: Shop {
+    after.accounts[shop].pile == shovelled(shop, before.accounts[shop].pile, throw, load)
+  }
+
+  load.size == moved
+    and are_piles_right
+    and after.trails.size == before.trails.size
+    and every feather, trail in before.trails {
+      after.trails[feather] == carried(feather, trail, throw, load)
+    }
+}
+
+spec fn carried(feather: Int, trail: [Arrival], throw: Throw, load: [Int]) -> [Arrival] {
+  if load.has(feather) { trail + [Arrival { shop: throw.to, round: throw.round }] } else { trail }
+}
+
+// A feather arrives where it fell, and then wherever a shovelful that it's in is thrown.
+pub spec fn trail_of(feather: Int, falls: [Shop], throws: [Throw]) -> [Arrival] {
+  require 0 <= feather < falls.size
+
+  last = throws.last() else return [Arrival { shop: falls[feather], round: 0 }]
+  earlier = throws[..throws.size - 1]
+  load = top_of(pile_on(last.from, falls, earlier), last.size)
+  carried(feather, trail_of(feather, falls, earlier), last, load)
+}
+
+// Whether each feather lies just where the record puts it, and has been just where it says.
+pub spec fn feathers_match(books: Books, falls: [Shop], throws: [Throw]) -> Bool {
+  books.trails.size == falls.size
+    and (every shop: Shop { books.accounts[shop].pile == pile_on(shop, falls, throws) })
+    and (every feather, trail in books.trails { trail == trail_of(feather, falls, throws) })
 }
 
 // This is `recounts` in a proof's arithmetic, which can't overflow.
@@ -115,6 +162,8 @@ pub fn replay(falls: [Shop], throws: [Throw]) -> Books {
       and result.accounts[shop].thrown == thrown_by(shop, throws)
   }
 
+  claim feathers_match(result, falls, throws)
+
   var books = after_shake(falls)
   for done, next in throws {
     invariant all_thrown(books) == throws[..done].sum(throw => throw.size)
@@ -122,6 +171,8 @@ pub fn replay(falls: [Shop], throws: [Throw]) -> Books {
       books.accounts[shop].entered == fallen_on(shop, falls) + thrown_at(shop, throws[..done])
         and books.accounts[shop].thrown == thrown_by(shop, throws[..done])
     }
+
+    invariant feathers_match(books, falls, throws[..done])
 
     books.shovel(next)
   }
@@ -135,6 +186,8 @@ fn after_shake(falls: [Shop]) -> Books {
     result.accounts[shop].entered == fallen_on(shop, falls) and result.accounts[shop].thrown == 0
   }
 
+  claim feathers_match(result, falls, [])
+
   var books = Books { accounts: List.filled(shop_count, Account {}), trails: [] }
   for done, roof in falls {
     invariant books.trails.size == done and all_thrown(books) == 0
@@ -142,6 +195,12 @@ fn after_shake(falls: [Shop]) -> Books {
       books.accounts[shop].entered == fallen_on(shop, falls[..done])
         and books.accounts[shop].thrown == 0
     }
+
+    invariant every shop: Shop {
+      books.accounts[shop].pile == range_list(0, done).filter(feather => falls[feather] == shop)
+    }
+
+    invariant every feather, trail in books.trails { trail == trail_of(feather, falls, []) }
 
     books.land(roof)
   }

@@ -35,3 +35,27 @@ pub spec fn thrown_along(from: Shop, to: Shop, throws: [Throw]) -> Int {
 pub spec fn shovelfuls_along(from: Shop, to: Shop, throws: [Throw]) -> Int {
   throws.count(throw => throw.from == from and throw.to == to)
 }
+
+// The feathers on a roof, from the bottom up. They first lie in the order that they fell.
+pub spec fn pile_on(shop: Shop, falls: [Shop], throws: [Throw]) -> [Int] {
+  last =
+    throws.last() else return range_list(0, falls.size).filter(feather => falls[feather] == shop)
+  earlier = throws[..throws.size - 1]
+  load = top_of(pile_on(last.from, falls, earlier), last.size)
+  shovelled(shop, pile_on(shop, falls, earlier), last, load)
+}
+
+pub spec fn top_of(pile: [Int], size: Int) -> [Int] {
+  pile[(pile.size - size).clamp(0, pile.size)..]
+}
+
+// A shop's pile, once `load` has left the top of the thrower's and landed upside down.
+pub spec fn shovelled(shop: Shop, pile: [Int], throw: Throw, load: [Int]) -> [Int] {
+  if shop == throw.from {
+    pile[..max(0, pile.size - load.size)]
+  } else if shop == throw.to {
+    pile + load.reversed()
+  } else {
+    pile
+  }
+}
