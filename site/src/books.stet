@@ -138,6 +138,14 @@ pub spec fn trail_of(feather: Int, falls: [Shop], throws: [Throw]) -> [Arrival] 
   carried(feather, trail_of(feather, falls, earlier), last, load)
 }
 
+// Whether each shop's figures are what the record says fell on it, and was thrown at it and by it.
+pub spec fn ledgers_match(books: Books, falls: [Shop], throws: [Throw]) -> Bool {
+  every shop: Shop {
+    books.accounts[shop].entered == fallen_on(shop, falls) + thrown_at(shop, throws)
+      and books.accounts[shop].thrown == thrown_by(shop, throws)
+  }
+}
+
 // Whether each feather lies just where the record puts it, and has been just where it says.
 pub spec fn feathers_match(books: Books, falls: [Shop], throws: [Throw]) -> Bool {
   books.trails.size == falls.size
@@ -157,21 +165,13 @@ pub fn replay(falls: [Shop], throws: [Throw]) -> Books {
   claim result.real_total() == falls.size
   claim result.recounts() == throws.sum(throw => throw.size)
   claim result.official_total() == falls.size + throws.sum(throw => throw.size)
-  claim every shop: Shop {
-    result.accounts[shop].entered == fallen_on(shop, falls) + thrown_at(shop, throws)
-      and result.accounts[shop].thrown == thrown_by(shop, throws)
-  }
-
+  claim ledgers_match(result, falls, throws)
   claim feathers_match(result, falls, throws)
 
   var books = after_shake(falls)
   for done, next in throws {
     invariant all_thrown(books) == throws[..done].sum(throw => throw.size)
-    invariant every shop: Shop {
-      books.accounts[shop].entered == fallen_on(shop, falls) + thrown_at(shop, throws[..done])
-        and books.accounts[shop].thrown == thrown_by(shop, throws[..done])
-    }
-
+    invariant ledgers_match(books, falls, throws[..done])
     invariant feathers_match(books, falls, throws[..done])
 
     books.shovel(next)

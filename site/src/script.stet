@@ -1,6 +1,6 @@
 // The chapters of the story, and the part of the night that each one plays. What's on the stage
 // depends only on the reader's place, so scrolling backward unthrows every shovelful.
-import ./books { Books, replay }
+import ./books { Books, feathers_match, ledgers_match, replay }
 import ./night { Night }
 import ./record { Record, Throw }
 
@@ -76,6 +76,19 @@ pub fn scene_after(record: Record, landed: Int, rounds: Int) -> Scene {
   claim result.thrown == record.throws.filter(throw => throw.round <= rounds)
   claim result.books.real_total() == landed and result.next_books.real_total() == landed
   claim result.books.recounts() == result.thrown.sum(throw => throw.size)
+
+  // Just the next round's shovelfuls are about to fly, and none while feathers are still falling.
+  claim if landed == record.falls.size {
+    result.upcoming == record.throws.filter(throw => throw.round == rounds + 1)
+  } else {
+    result.upcoming.is_empty()
+  }
+
+  // Each ledger, pile and trail has all that has landed, and nothing that's still in the air.
+  claim ledgers_match(result.books, record.falls[..landed], result.thrown)
+  claim feathers_match(result.books, record.falls[..landed], result.thrown)
+  claim ledgers_match(result.next_books, record.falls[..landed], result.thrown + result.upcoming)
+  claim feathers_match(result.next_books, record.falls[..landed], result.thrown + result.upcoming)
 
   falls = record.falls[..landed]
   thrown = record.throws.filter(throw => throw.round <= rounds)

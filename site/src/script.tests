@@ -26,3 +26,17 @@ test "a shovelful isn't counted until it lands" {
   expect scene.thrown == [first] and scene.upcoming == [second]
   expect (scene.books.official_total(), scene.next_books.official_total()) == (5, 6)
 }
+
+test "a round's shovelfuls fly together, but not until the last feather is down" {
+  throws: List<Throw> = [
+    Throw { round: 1, from: 0, to: 1, size: 2 },
+    Throw { round: 1, from: 3, to: 2, size: 1 },
+    Throw { round: 2, from: 1, to: 0, size: 1 },
+  ]
+  fallen = Record { falls: [0, 0, 3, 3], throws }
+  expect scene_after(fallen, 3, 0).upcoming.is_empty()
+  scene = scene_after(fallen, 4, 0)
+  expect scene.upcoming == throws[..2]
+  expect scene.books.accounts.map(account => account.entered) == [2, 0, 0, 2, 0, 0, 0]
+  expect scene.next_books.accounts.map(account => account.entered) == [2, 2, 1, 2, 0, 0, 0]
+}
