@@ -19,8 +19,8 @@ fn small_night() -> Night {
     seed: 0,
     street_name: "Test Street",
     street: [:baker, :barber, :pawnshop, :tailor, :florist, :chemist, :psychic],
-    feuds: Feuds { ring: [0, 1, 2], duels, brawl_round: 9, brawls: [] },
-    record: Record { falls, throws },
+    feuds: Feuds(ring: [0, 1, 2], duels: duels, brawl_round: 9, brawls: []),
+    record: Record(falls, throws),
     morning: replay(falls, throws),
     culprit: 1,
     star: 0,

@@ -1,17 +1,42 @@
 // Who throws at whom, and when.
 import random { Rng }
 import ./cast { Trade, ring_trades }
-import ./record { Shop, Throw, shop_count }
+import ./record { Shop, Throw, are_apart, is_orderly, shop_count }
 
 // Two shops that throw at each other. Whichever has more snow takes the next turn.
 pub data Duel { shops: (Shop, Shop), grievance: Text, first_round: Int }
 
-pub data Feuds {
-  ring: List<Shop>,  // The baker, the barber and the pawnshop.
-  duels: List<Duel>,
+pub type Feuds {
+  pub readonly ring: List<Shop>,  // The baker, the barber and the pawnshop.
+  pub readonly duels: List<Duel>,
   // From this round on, the old feuds take turns with new ones that cut across them.
+  pub readonly brawl_round: Int,
+  pub readonly brawls: List<List<(Shop, Shop)>>,
+}
+  claim never_clash(@ring, @duels, @brawls)
+
+pub fn Feuds.new(
+  take ring: List<Shop>,
+  take duels: List<Duel>,
   brawl_round: Int,
-  brawls: List<List<(Shop, Shop)>>,
+  take brawls: List<List<(Shop, Shop)>>,
+) -> Feuds {
+  proved require never_clash(ring, duels, brawls)
+
+  Feuds { ring, duels, brawl_round, brawls }
+}
+
+// No shop has two quarrels at once.
+spec fn never_clash(ring: [Shop], duels: [Duel], brawls: [List<(Shop, Shop)>]) -> Bool {
+  duels.all(duel => not ring.has(duel.shops.0) and not ring.has(duel.shops.1))
+    and are_all_apart(duels.map(duel => duel.shops))
+    and brawls.all(pairs => are_all_apart(pairs))
+}
+
+spec fn are_all_apart(pairs: [(Shop, Shop)]) -> Bool {
+  every later in 0..pairs.size {
+    every earlier in 0..later { are_apart(pairs[earlier], pairs[later]) }
+  }
 }
 
 pub fn invent(edit rng: Rng, street: [Trade]) -> Feuds {
@@ -24,16 +49,20 @@ pub fn invent(edit rng: Rng, street: [Trade]) -> Feuds {
     round += rng.between(7, 9)
   }
 
-  Feuds { ring, duels, brawl_round: round, brawls: List.filled_by(2, _ => pair_off(edit rng)) }
+  Feuds(ring, duels, round, List.filled_by(2, _ => pair_off(edit rng)))
 }
 
 fn shuffled_shops(edit rng: Rng) -> List<Shop> {
+  claim result.size == shop_count and result.all_distinct(shop => shop)
+
   var shops = List.filled_by(shop_count, place => Shop(place))
   rng.shuffle(edit shops)
   shops
 }
 
 fn pair_off(edit rng: Rng) -> List<(Shop, Shop)> {
+  claim are_all_apart(result)
+
   shops = shuffled_shops(edit rng)
   List.filled_by(shop_count / 2, at => (shops[2 * at], shops[2 * at + 1]))
 }
@@ -46,6 +75,7 @@ pub fn Feuds.fight(self, edit rng: Rng, falls: [Shop], limit: Int) -> List<Throw
   }
 
   claim every throw in result { 1 <= throw.size <= falls.size }
+  claim is_orderly(result)
 
   var piles = List.filled_by(shop_count, shop => Int(falls.count(roof => roof == shop)))
   var throws = List<Throw>(), total: Int = falls.size, round = 0
@@ -56,15 +86,23 @@ pub fn Feuds.fight(self, edit rng: Rng, falls: [Shop], limit: Int) -> List<Throw
       and piles.sum() == falls.size
       and piles.all(pile => pile >= 0)
     invariant every throw in throws { 1 <= throw.size <= falls.size }
+    invariant is_orderly(throws) and round >= 0 and throws.all(throw => throw.round <= round)
 
     round += 1
-    for (from, to) in @aims(edit rng, round, piles) {
+    aims = @aims(edit rng, round, piles)
+    for done, (from, to) in aims {
       invariant total == falls.size + throws.sum(throw => throw.size)
       invariant falls.size >= limit or total < limit
       invariant piles.size == shop_count
         and piles.sum() == falls.size
         and piles.all(pile => pile >= 0)
       invariant every throw in throws { 1 <= throw.size <= falls.size }
+      invariant is_orderly(throws)
+      invariant every throw in throws {
+        throw.round < round
+          or (throw.round == round
+            and every next in done..aims.size { are_apart((throw.from, throw.to), aims[next]) })
+      }
 
       if piles[from] == 0 { continue }
       size = (piles[from] * rng.between(35, 80)).ceil_div(100)
@@ -80,6 +118,8 @@ pub fn Feuds.fight(self, edit rng: Rng, falls: [Shop], limit: Int) -> List<Throw
 // Each thrower in a round, with their target. No shop comes up twice, which is what lets a round's
 // shovelfuls fly together.
 fn Feuds.aims(self, edit rng: Rng, round: Int, piles: [Int]) -> List<(Shop, Shop)> {
+  claim are_all_apart(result)
+
   if round >= @brawl_round {
     // A fixed rotation could fall in step with the ring, and leave all the snow on a roof whose
     // turn to throw never came.

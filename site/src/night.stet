@@ -57,7 +57,7 @@ pub fn invent(seed: Int) -> Night {
       street_name,
       street,
       feuds: quarrels,
-      record: Record { falls, throws },
+      record: Record(falls, throws),
       morning,
       culprit,
       star,

@@ -9,10 +9,34 @@ pub type Shop = Int where 0 <= it < shop_count
 // shovelfuls that share a later round are in the air together.
 pub data Throw { round: Int, from: Shop, to: Shop, size: Size } where from != to
 
-pub data Record {
+pub type Record {
   // The roof that each feather first fell on. A feather is known by its place in this list.
-  falls: List<Shop>,
-  throws: List<Throw>,
+  pub readonly falls: List<Shop>,
+  pub readonly throws: List<Throw>,
+}
+  claim is_orderly(@throws)
+
+pub fn Record.new(take falls: List<Shop>, take throws: List<Throw>) -> Record {
+  proved require is_orderly(throws)
+
+  Record { falls, throws }
+}
+
+// The rounds come in order, and no shop is in two of one round's shovelfuls. That's what lets them
+// fly together.
+pub spec fn is_orderly(throws: [Throw]) -> Bool {
+  every at, later in throws {
+    later.round >= 1 and every before in 0..at {
+      earlier = throws[before]
+      earlier.round < later.round
+        or (earlier.round == later.round
+          and are_apart((earlier.from, earlier.to), (later.from, later.to)))
+    }
+  }
+}
+
+pub spec fn are_apart(one: (Shop, Shop), other: (Shop, Shop)) -> Bool {
+  one.0 != other.0 and one.0 != other.1 and one.1 != other.0 and one.1 != other.1
 }
 
 // These say what a shop's or a route's figures should be, for the claims about them.

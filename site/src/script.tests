@@ -22,7 +22,7 @@ test "the story runs from bare roofs to the morning's books" {
 test "a shovelful isn't counted until it lands" {
   first = Throw { round: 1, from: 0, to: 1, size: 2 }
   second = Throw { round: 2, from: 1, to: 2, size: 1 }
-  scene = scene_after(Record { falls: [0, 0, 0], throws: [first, second] }, 3, 1)
+  scene = scene_after(Record([0, 0, 0], [first, second]), 3, 1)
   expect scene.thrown == [first] and scene.upcoming == [second]
   expect (scene.books.official_total(), scene.next_books.official_total()) == (5, 6)
 }
@@ -33,7 +33,7 @@ test "a round's shovelfuls fly together, but not until the last feather is down"
     Throw { round: 1, from: 3, to: 2, size: 1 },
     Throw { round: 2, from: 1, to: 0, size: 1 },
   ]
-  fallen = Record { falls: [0, 0, 3, 3], throws }
+  fallen = Record([0, 0, 3, 3], throws)
   expect scene_after(fallen, 3, 0).upcoming.is_empty()
   scene = scene_after(fallen, 4, 0)
   expect scene.upcoming == throws[..2]
