@@ -54,6 +54,21 @@ pub fn Books.official_total(self) -> Int {
   @accounts.sum(account => account.entered)
 }
 
+// How many feathers lie on each roof while these shovelfuls fly. The books keep a shovelful on its
+// thrower's roof until it lands, but a pile loses it at once.
+pub fn Books.piles_without(self, airborne: [Throw]) -> List<Int> {
+  // Every feather is in a pile or in the air, however many shovelfuls fly together.
+  claim result.sum() + airborne.sum(throw => throw.size) == @real_total()
+  claim result.size == shop_count
+  claim every shop: Shop {
+    result[shop] == @accounts[shop].pile.size - thrown_by(shop, airborne)
+  }
+
+  var piles = @accounts.map(account => Int(account.pile.size))
+  for throw in airborne { piles[throw.from] -= throw.size }
+  piles
+}
+
 fn Books.land(edit self, roof: Shop) {
   claim @trails.size == old @trails.size + 1 and all_thrown(self) == all_thrown(old self)
   claim every shop: Shop {

@@ -17,3 +17,11 @@ test "a trail has each of its feather's arrivals" {
 }
 
 test "the books are empty until something falls" { expect replay([], []).official_total() == 0 }
+
+test "each pile loses its own shovelful while several fly, and gains nothing yet" {
+  airborne: List<Throw> = [
+    Throw { round: 1, from: 0, to: 1, size: 2 },
+    Throw { round: 1, from: 6, to: 2, size: 1 },
+  ]
+  expect replay([0, 0, 0, 1, 6], []).piles_without(airborne) == [1, 1, 0, 0, 0, 0, 0]
+}

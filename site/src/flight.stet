@@ -2,7 +2,7 @@
 import math { pi }
 import ./books { Books }
 import ./layout { Arch, Point, arch_between, between, place_in_pile, scatter }
-import ./record { Shop }
+import ./record { Shop, shop_count }
 import ./script { first_landing, phase }
 
 pub data Perch { shop: Shop = 0, place: Point = Point {} }
@@ -22,15 +22,29 @@ const quilt = Point { x: 430.0, y: 225.0 }
 
 // Where each feather lies according to the books.
 pub fn perches(books: Books) -> List<Perch> {
+  claim are_perched(result, books, shop_count)
+
   var found = List.filled(books.trails.size, Perch {})
   for index, account in books.accounts {
+    invariant are_perched(found, books, index)
+
     shop = Shop(index)
     for below, feather in account.pile {
+      invariant are_perched(found, books, index)
+      invariant every other in account.pile[..below] { found[other].shop == shop }
+
       found[feather] = Perch { shop, place: place_in_pile(shop, below) }
     }
   }
 
   found
+}
+
+// Whether the feathers of the first `shops` piles each have a perch on their own roof.
+spec fn are_perched(found: [Perch], books: Books, shops: Int) -> Bool {
+  found.size == books.trails.size and every shop in 0..shop_count {
+    shop >= shops or every feather in books.accounts[shop].pile { found[feather].shop == shop }
+  }
 }
 
 pub fn resting(feather: Int, place: Point) -> Pose {

@@ -83,3 +83,31 @@ pub spec fn shovelled(shop: Shop, pile: [Int], throw: Throw, load: [Int]) -> [In
     pile
   }
 }
+
+pub proof fn nobody_throws_and_catches(throws: [Throw], round: Int, shop: Shop) {
+  require is_orderly(throws)
+
+  spec together = throws.filter(throw => throw.round == round)
+  claim thrown_by(shop, together) == 0 or thrown_at(shop, together) == 0
+
+  if throws.find_where(throw => throw.round == round and throw.from == shop) is some(at) {
+    prove every other in 0..throws.size { throws[other].round != round or throws[other].to != shop }
+    prove every throw in together { throw.to != shop }
+  } else {
+    prove every throw in together { throw.from != shop }
+  }
+}
+
+pub proof fn next_round_comes_next(throws: [Throw], round: Int) {
+  require is_orderly(throws)
+  claim throws.filter(throw => throw.round <= round)
+      + throws.filter(throw => throw.round == round + 1)
+    == throws.filter(throw => throw.round <= round + 1)
+
+  if throws.last() is some(last) {
+    earlier = throws[..throws.size - 1]
+    next_round_comes_next(earlier, round)
+    prove every throw in earlier { throw.round <= last.round }
+    prove if last.round <= round { earlier.filter(throw => throw.round == round + 1).is_empty() }
+  }
+}

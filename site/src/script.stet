@@ -2,7 +2,9 @@
 // depends only on the reader's place, so scrolling backward unthrows every shovelful.
 import ./books { Books, feathers_match, ledgers_match, replay }
 import ./night { Night }
-import ./record { Record, Throw }
+import ./record {
+  Record, Shop, Throw, next_round_comes_next, nobody_throws_and_catches, thrown_at, thrown_by,
+}
 
 // `length` is how far the reader scrolls through it, in percent of the window's height.
 pub table Chapter | length: Int {
@@ -84,6 +86,16 @@ pub fn scene_after(record: Record, landed: Int, rounds: Int) -> Scene {
     result.upcoming.is_empty()
   }
 
+  // They're all on their roofs already, so no pile goes below nothing when they leave together.
+  claim every shop: Shop {
+    thrown_by(shop, result.upcoming) <= result.books.accounts[shop].pile.size
+  }
+
+  // Once they land, just what the next scene starts from has been thrown, in the same order.
+  claim if landed == record.falls.size {
+    result.thrown + result.upcoming == record.throws.filter(throw => throw.round <= rounds + 1)
+  }
+
   // Each ledger, pile and trail has all that has landed, and nothing that's still in the air.
   claim ledgers_match(result.books, record.falls[..landed], result.thrown)
   claim feathers_match(result.books, record.falls[..landed], result.thrown)
@@ -96,6 +108,13 @@ pub fn scene_after(record: Record, landed: Int, rounds: Int) -> Scene {
     List<Throw>()
   } else {
     record.throws.filter(throw => throw.round == rounds + 1)
+  }
+
+  proof next_round_comes_next(record.throws, rounds)
+  prove every shop: Shop {
+    thrown_by(shop, upcoming) == 0 or thrown_at(shop, upcoming) == 0
+  } by {
+    nobody_throws_and_catches(record.throws, rounds + 1, shop)
   }
 
   Scene {

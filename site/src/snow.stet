@@ -39,11 +39,11 @@ pub view Feathers(night: Night, cue: Cue, scene: Scene, flown: F64) {
   </g>
 }
 
-// The books keep a shovelful on its thrower's roof until it lands, but a pile loses it at once.
 pub view Piles(books: Books, airborne: [Throw]) {
+  live piles = books.piles_without(airborne)
+
   for shop in 0..shop_count {
-    gone = airborne.filter(throw => throw.from == shop).sum(throw => throw.size)
-    feathers = books.accounts[shop].pile.size - gone
+    feathers = @piles[shop]
     if feathers == 0 { continue }
     <g class="pile" transform="translate({pile_x(shop)} {roof_y - pile_height(feathers)})">
       <rect x="-41" width="82" height={pile_height(feathers)} rx="3"/>
