@@ -1,3 +1,6 @@
+import ./night { invent }
+import ./script { scene_after }
+
 fn is_near(one: Point, other: Point) -> Bool { (one.x - other.x).hypot(one.y - other.y) < 0.01 }
 
 fn perch(shop: Shop, below: Int) -> Perch { Perch { shop, place: place_in_pile(shop, below) } }
@@ -14,4 +17,23 @@ test "the first of two feathers lands three quarters of the way through the shak
   expect is_near(falling(0, 2, roof, 0.75).place, roof.place)
   expect not is_near(falling(0, 2, roof, 0.7).place, roof.place)
   expect not is_near(falling(1, 2, roof, 0.75).place, roof.place)
+}
+
+test "the feathers in the air are just those of the round's shovelfuls" (seed: Int, pick: u8) {
+  set_time_limit(120s)
+  case = invent(seed)
+  round = case.last_round() - pick % case.last_round()
+  scene = scene_after(case.record, case.record.falls.size, round - 1)
+  landings = perches(scene.next_books)
+  var loads = Map<(Shop, Shop), Int>()
+  for feather, start in perches(scene.books) {
+    end = landings[feather]
+    match flying(feather, start, end, 0.5).thrower {
+      some(shop) => loads.get_or_insert((shop, end.shop), 0) += 1
+      none => expect start == end
+    }
+  }
+
+  throws = case.record.throws.filter(throw => throw.round == round)
+  expect loads == Map.of(throws, throw => ((throw.from, throw.to), Int(throw.size)))
 }
