@@ -1,13 +1,12 @@
 // What the page tests share: a reader who scrolls, and reads figures off the page.
 import test_tabs { BrowserTab, css, wait }
 
-// Scrolls to where a chapter has played this far, from 0 to 1.
-pub fn read_to(tab: BrowserTab, chapter: Str, progress: F64) {
+// Scrolls to where a chapter has played this far, from 0 to 1. `height` is the window's.
+pub fn read_to(tab: BrowserTab, chapter: Str, progress: F64, height: Int = 800) {
   box = tab.bounding_box(css("#chapter-{chapter}"))
   share = if progress == 1.0 { 0.82 } else { 0.15 + 0.65 * progress }
-
-  // The window is 800 pixels high, which puts the reading line at 600.
-  tab.scroll_by(css(".tally"), 0.0, (box.y + box.height * share - 600.0).round())
+  reading_line = 0.75 * F64(height)
+  tab.scroll_by(css(".tally"), 0.0, (box.y + box.height * share - reading_line).round())
   wait(100ms)
 }
 

@@ -1,5 +1,5 @@
 // The figures here were worked out from case 1810's record by a separate program.
-import test_tabs { BoundingBox, BrowserTab, css, open_tab }
+import test_tabs { BoundingBox, BrowserTab, css, open_blank_tab, open_tab, wait }
 import ./reader { numbers, read_to, tally }
 
 with test_tabs
@@ -61,4 +61,99 @@ test "scrolling backward unthrows every shovelful" {
     read_to(tab, chapter, 0.6)
     expect snapshot(tab) == forward[at]
   }
+}
+
+fn open_phone(width: Int, height: Int) -> BrowserTab {
+  tab = open_blank_tab()
+  tab.add_touch_screen()
+  tab.resize(width, height)
+  tab.visit("/")
+  tab
+}
+
+test "the story keeps its pace on a phone, either way up, and on a tablet" {
+  set_time_limit(120s)
+  (width, height) = each((375, 667), (844, 390), (820, 1180))
+  tab = open_phone(width, height)
+  expect tab.count(css(".at-opening")) == 1
+
+  // The baker's 18 feathers are on his roof, then in the air, and then on the barber's.
+  stops = [
+    ("survey", 0.5, 40, 36), ("baker", 0.05, 22, 36), ("baker", 0.95, 22, 36),
+    ("baker", 1.0, 22, 54),
+  ]
+  for (chapter, progress, baker, barber) in stops {
+    read_to(tab, chapter, progress, height)
+    expect numbers(tab, ".picture .pile") == [52, baker, barber, 36, 39, 47, 36]
+  }
+
+  read_to(tab, "brawl", 0.6, height)
+  expect tally(tab) == [286, 3086, 3372]
+  forward = snapshot(tab)
+  read_to(tab, "sentence", 1.0, height)
+  expect tally(tab) == [286, 4047, 4333] and tab.is_visible("“Cluck.”")
+  read_to(tab, "brawl", 0.6, height)
+  expect snapshot(tab) == forward
+}
+
+test "a phone shows each caption whole, and clear of the picture, while its chapter plays" {
+  set_time_limit(120s)
+  (width, height) = each((375, 667), (844, 390))
+  tab = open_phone(width, height)
+
+  // This case's weather map has the longer caption of a tie.
+  tab.visit("/?case=27")
+  for chapter in Chapter.all[1..] {
+    read_to(tab, chapter.name, 0.7, height)
+    expect tab.count(css(".at-{chapter.name}")) == 1
+    box = tab.bounding_box(css("#chapter-{chapter.name} .caption"))
+    expect box.y >= 0.0 and box.y + box.height <= F64(height)
+    expect not box.overlaps(tab.bounding_box(css(".picture")))
+  }
+}
+
+test "a finger throws a shovelful, and unthrows it" {
+  tab = open_phone(375, 667)
+  read_to(tab, "baker", 0.9, 667)
+
+  // These are in the picture's units, so each swipe is about 170 pixels long. The finger stays
+  // down, since the page would coast if it let go.
+  tab.finger_down(css(".picture"), 150.0, 700.0)
+  tab.finger_move(css(".picture"), 150.0, 200.0)
+  wait(100ms)
+  expect tally(tab) == [286, 18, 304]
+  tab.finger_move(css(".picture"), 150.0, 700.0)
+  wait(100ms)
+  expect tally(tab) == [286, 0, 286]
+}
+
+test "the stage follows a resized window without waiting for a scroll" {
+  tab = open_tab("/")
+  read_to(tab, "brawl", 0.6)
+  tab.resize(1280, each(760, 1000))
+  wait(100ms)
+  resized = snapshot(tab)
+  for distance in [300.0, -300.0] {
+    tab.scroll_by(css(".tally"), 0.0, distance)
+    wait(100ms)
+    expect (snapshot(tab) == resized) == (distance < 0.0)
+  }
+}
+
+test "a reload in the middle of the night leaves every feather where it was" {
+  set_time_limit(120s)
+  (width, height) = each((1280, 800), (375, 667))
+  tab = open_tab("/")
+  tab.resize(width, height)
+  read_to(tab, "brawl", 0.6, height)
+  before = snapshot(tab)
+  tab.reload()
+  wait(100ms)
+  expect tally(tab) == [286, 3086, 3372] and tab.count(css(".flying")) == 67 + 16 + 30
+  expect snapshot(tab) == before
+
+  // Shovelfuls that this page never saw thrown can still be unthrown.
+  read_to(tab, "survey", 0.5, height)
+  expect tally(tab) == [286, 0, 286] and tab.count(css(".arc")) == 0
+  expect numbers(tab, ".picture .pile") == [52, 40, 36, 36, 39, 47, 36]
 }
