@@ -1,4 +1,5 @@
 import test_tabs { css, open_tab }
+import ./night { invent }
 import ./reader { read_to }
 
 with test_tabs
@@ -34,6 +35,20 @@ test "the weather map has every route, and labels the busiest" {
     css("#chapter-morning .body"),
     "The prevailing wind blew from the fishmonger to the florist, and carried 568 feathers. ",
   )
+}
+
+test "each arc is as thick as all that the record throws along it" {
+  tab = open_tab("/")
+  read_to(tab, "morning", 0.5)
+  var loads = Map<(Int, Int), Int>()
+  for throw in invent(1810).record.throws {
+    loads.get_or_insert((throw.from, throw.to), 0) += throw.size
+  }
+
+  for (from, to), feathers in loads {
+    width = tab.attribute(css(".arc.neon-{from}.to-{to} .band"), "stroke-width")
+    expect width == (F64(feathers) / 24.0).to_fixed(2)
+  }
 }
 
 test "routes that tie for the busiest are all lit, labelled and named" {

@@ -39,3 +39,12 @@ test "the audit hands every recount back, and leaves the real snow" {
     expect walls[shop].x < slice.x < walls[shop].x + walls[shop].width and slice.y > 0.0
   }
 }
+
+test "partway through the audit, the gauge has lost just the slices that have left it" {
+  tab = open_tab("/")
+  read_to(tab, "audit", 0.62)
+  expect numbers(tab, ".slice text") == [571, 673, 607]
+
+  // That leaves 2,482 of the 4,333.
+  expect tab.texts(css(".reading")) == ["5 ft 2 in"]
+}
