@@ -8,7 +8,7 @@ pub data Route { from: Shop, to: Shop, shovelfuls: Int, feathers: Int }
 // The shop whose throwing caused the most recounts. A tie convicts nobody.
 pub fn culprit(books: Books) -> Shop? {
   claim every shop: Shop {
-    (result == shop) == every other: Shop {
+    (result == shop) == every other in 0..shop_count {
       other == shop or books.accounts[other].thrown < books.accounts[shop].thrown
     }
   }
