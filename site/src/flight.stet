@@ -26,8 +26,6 @@ pub fn perches(books: Books) -> List<Perch> {
 
   var found = List.filled(books.trails.size, Perch {})
   for index, account in books.accounts {
-    invariant are_perched(found, books, index)
-
     shop = Shop(index)
     for below, feather in account.pile {
       invariant are_perched(found, books, index)

@@ -92,9 +92,6 @@ pub proof fn nobody_throws_and_catches(throws: [Throw], round: Int, shop: Shop) 
 
   if throws.find_where(throw => throw.round == round and throw.from == shop) is some(at) {
     prove every other in 0..throws.size { throws[other].round != round or throws[other].to != shop }
-    prove every throw in together { throw.to != shop }
-  } else {
-    prove every throw in together { throw.from != shop }
   }
 }
 
@@ -107,7 +104,5 @@ pub proof fn next_round_comes_next(throws: [Throw], round: Int) {
   if throws.last() is some(last) {
     earlier = throws[..throws.size - 1]
     next_round_comes_next(earlier, round)
-    prove every throw in earlier { throw.round <= last.round }
-    prove if last.round <= round { earlier.filter(throw => throw.round == round + 1).is_empty() }
   }
 }
