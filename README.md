@@ -17,19 +17,47 @@ It's written in Stet, whose pages are experimental. It has only been tried in Ch
 
 ## The rules that it keeps
 
-The proofs are about the bookkeeping, and say nothing of a call that panics or never ends. What the
-page draws and says from those books is only tested.
+The proofs are about the bookkeeping, and say nothing of a call that panics or never ends. They stop
+at the views: which round a scroll position means, and all that the page draws and says from the
+books, is only tested.
 
-| Rule | Proved | Only tested |
-|-|-|-|
-| The real number of feathers never changes. | After any shovelfuls, each feather that fell lies on exactly one roof, and nothing else does. | The page draws that many, on the right roofs. |
-| The gap is fully explained. | The official total is the real feathers plus the size of every shovelful. Each ledger overstates its roof by just what was thrown off it. The feathers' own counts add up to the official total. | The running sum, the gauge, the audit and the appendix show those figures. |
-| Everything comes from one record. | Each ledger holds what the record says fell on that shop or was thrown at it. The flow chart's routes add up to all that was thrown. The culprit threw more feathers than any other shop. | Each route's own load, each caption's figures, and that a feather's trail follows the record's throws. |
-| Scrolling backward unthrows every shovelful. | Nothing. The stage is worked out afresh from the scroll position. | Figures and shapes are the same on the way up as on the way down. |
-| A seed invents the street and its feuds. | Nothing. | A seed always gives the same night. That opens with the baker, the barber and the pawnshop, reaches nine feet, and never throws more than a roof has. |
+**The real number of feathers never changes.**
+- Proved: After any shovelfuls, each feather that fell lies on exactly one roof, and nothing else
+  does. However many shovelfuls fly at once, each pile has lost just its own, and the piles and the
+  loads add up to the real number. A round's loads are all on their roofs when it begins.
+- Only tested: The page draws that many, on the right roofs and in the air. Its piles and flying
+  feathers are counted halfway through every round of case 1810.
 
-That one feather alone was counted forty times is checked on every call: a seed draws nights until
-it has such a one. That the search ends is only tested.
+**The gap is fully explained.**
+- Proved: The official total is the real feathers plus the size of every shovelful. Each ledger
+  overstates its roof by just what was thrown off it. The feathers' trails visit each shop just as
+  often as its ledger says, and each ends on the roof where its feather lies.
+- Only tested: The running sum, the gauge, the audit and the appendix show those figures.
+
+**Everything comes from one record.**
+- Proved, of the books for any round, which the stage and the captions read: Each ledger holds what
+  the record says has fallen on that shop or landed on it by then. Each feather's trail is its fall,
+  and then just the shovelfuls that took it from the top of a pile. The shovelfuls about to fly are
+  just the next round's.
+- Proved, of the findings: Each route that was used is listed once, with its own shovelfuls and
+  feathers, and no other is. The busiest are all those that no route outdid. The culprit threw more
+  feathers than any other shop, and the most counted feather was counted more than any other. The
+  line-up's order has every feather once, starting with the most counted.
+- Only tested: The arcs, each caption's figures, and a feather's replay and diary.
+
+**Scrolling backward unthrows every shovelful.**
+- Proved: Nothing about scrolling itself. The stage is worked out afresh from the scroll position.
+- Only tested: Figures and shapes are the same on the way up as on the way down, and after a reload.
+  The story keeps its pace at a phone's and a tablet's sizes, and follows a finger or a resize.
+
+**A seed invents the street and its feuds.**
+- Proved: From 260 to 350 feathers fall, and the official total is at least nine feet and less than
+  ten. The rounds come in order, and no shop is in two of one round's shovelfuls.
+- Checked on every call: One feather was counted forty times, and every other fewer. That's proved
+  of each night that's returned, but only because a seed draws nights until it has such a one. Also,
+  replaying a shovelful that's larger than its pile would panic.
+- Only tested: That search ends, and that panic never comes. A seed always gives the same night,
+  which opens with the baker, the barber and the pawnshop, and has no idle round.
 
 ## Decisions
 
@@ -37,6 +65,10 @@ it has such a one. That the search ends is only tested.
   reaches nine feet, so the gauge may read a few inches over.
 - A recount is blamed on the shop that threw the feather, and not on the one that wrote it down.
 - A shovelful is counted when it lands. A caption gives the figures for the end of its chapter.
+- A pile's figure drops by a whole shovelful as the throw begins, though the feathers lift off over
+  the first quarter of the round.
+- A resized window keeps its scroll distance, and chapters are measured in window heights. So a new
+  height, as when a phone is turned, moves the stage and the captions together to another moment.
 - If routes tie for the busiest, as in case 27, the weather map lights and labels them all, and its
   caption names them all.
 - The piles on the roofs are drawn at a larger scale than the town hall's gauge.
