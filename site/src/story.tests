@@ -140,6 +140,16 @@ test "the stage follows a resized window without waiting for a scroll" {
   }
 }
 
+test "turning a phone leaves the reader at the same moment of the night" {
+  set_time_limit(120s)
+  tab = open_phone(390, 844)
+  read_to(tab, "second_duel", 0.5, 844)
+  expect tally(tab) == [286, 1329, 1615]
+  tab.resize(844, 390)
+  wait(100ms)
+  expect tally(tab) == [286, 1329, 1615]
+}
+
 test "a reload in the middle of the night leaves every feather where it was" {
   set_time_limit(120s)
   (width, height) = each((1280, 800), (375, 667))
