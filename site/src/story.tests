@@ -150,6 +150,51 @@ test "turning a phone leaves the reader at the same moment of the night" {
   expect tally(tab) == [286, 1329, 1615]
 }
 
+// Each differs from the last by a turn, a zoom, or just its height or its width.
+const windows: List<(Int, Int)> = [
+  (390, 844), (844, 390), (844, 1100), (1920, 1100), (960, 550), (1280, 800),
+]
+
+// How far through a chapter the reading line is, from 0 to 1.
+fn share_read(tab: BrowserTab, chapter: Chapter, height: Int) -> F64 {
+  box = tab.bounding_box(css("#chapter-{chapter.name}"))
+  (0.75 * F64(height) - box.y) / box.height
+}
+
+test "a reader keeps their place in every chapter, however the window changes" {
+  set_time_limit(300s)
+  tab = open_tab("/")
+  for at, chapter in Chapter.all[1..] {
+    read_to(tab, chapter.name, F64(at % 5) / 4.0)
+    share = share_read(tab, chapter, 800)
+    for (width, height) in windows {
+      tab.resize(width, height)
+      wait(50ms)
+      expect tab.count(css(".at-{chapter.name}")) == 1
+
+      // The page scrolls by whole pixels.
+      expect (share_read(tab, chapter, height) - share).abs() < 0.005
+    }
+  }
+}
+
+test "a reader stays at the top, the feathers, the appendix or the end as the window changes" {
+  set_time_limit(180s)
+  tab = open_tab("/")
+
+  // `edge` is 0 for a part whose top is at the window's top, and 1 for their bottoms.
+  for (part, edge) in [(".story", 0.0), (".tracer", 0.0), (".appendix", 0.0), ("footer", 1.0)] {
+    tab.scroll_by(css("main"), 0.0, tab.bounding_box(css(part)).y)
+    wait(100ms)
+    for (width, height) in windows {
+      tab.resize(width, height)
+      wait(50ms)
+      box = tab.bounding_box(css(part))
+      expect (box.y + edge * (box.height - F64(height))).abs() < 3.0
+    }
+  }
+}
+
 test "a reload in the middle of the night leaves every feather where it was" {
   set_time_limit(120s)
   (width, height) = each((1280, 800), (375, 667))
