@@ -48,7 +48,8 @@ books, is only tested.
 **Scrolling backward unthrows every shovelful.**
 - Proved: Nothing about scrolling itself. The stage is worked out afresh from the scroll position.
 - Only tested: Figures and shapes are the same on the way up as on the way down, and after a reload.
-  The story keeps its pace at a phone's and a tablet's sizes, and follows a finger or a resize.
+  The story keeps its pace at a phone's and a tablet's sizes, and follows a finger. A resize keeps
+  the reader's place.
 
 **A seed invents the street and its feuds.**
 - Proved: From 260 to 350 feathers fall, and the official total is at least nine feet and less than
@@ -67,8 +68,8 @@ books, is only tested.
 - A shovelful is counted when it lands. A caption gives the figures for the end of its chapter.
 - A pile's figure drops by a whole shovelful as the throw begins, though the feathers lift off over
   the first quarter of the round.
-- A resized window keeps its scroll distance, and chapters are measured in window heights. So a new
-  height, as when a phone is turned, moves the stage and the captions together to another moment.
+- A reader who turns a phone, zooms or resizes the window stays at the same moment of the story, or
+  as far through the same section after it.
 - If routes tie for the busiest, as in case 27, the weather map lights and labels them all, and its
   caption names them all.
 - The piles on the roofs are drawn at a larger scale than the town hall's gauge.
@@ -80,8 +81,8 @@ books, is only tested.
 - **The night:** `record`, `books`, `findings`, `cast`, `feuds` and `night`.
 - **The telling:** `script`, `captions`, `diary`, `depth`, `words`, `layout` and `flight`. Like the
   files above, these have no vars or views.
-- **The views:** `story` follows the scroll, and `stage` draws its parts. Then come `tracer` and
-  `appendix`.
+- **The views:** `story` follows the scroll, `bookmark` keeps the reader's place, and `stage` draws
+  the story's parts. Then come `tracer` and `appendix`.
 
 It uses Stet's look, icons, tooltips and extra/data_table. It leaves widgets/combobox, since a
 reader picks a feather by sight and has no name to type, and extra/zoomable, since dragging the

@@ -1,14 +1,12 @@
 // The captions, which scroll, and the stage that follows them.
 import page
+import ./bookmark { Bookmark, reading_line }
 import ./captions { caption }
 import ./cast { plea }
 import ./night { Night }
 import ./script { Chapter, Cue, closing_round, phase }
 import ./stage { Stage }
 import ./words { clock_time }
-
-// The chapter that's being read is the one that crosses a line this far down the window.
-const reading_line = 0.75
 
 // A chapter holds still for this share of its length at each end, while its caption comes and goes.
 const lead_in = 0.15
@@ -19,9 +17,11 @@ pub view Story(night: Night) {
 
   task follow_reader {
     await next_draw()
+    var mark = Bookmark()
     loop {
       @cue = find_reader()
       await Window.wait_for(["scroll", "resize"])
+      mark.keep_place()
     }
   }
 
@@ -43,7 +43,7 @@ pub view Story(night: Night) {
 }
 
 fn find_reader() -> Cue {
-  line = F64(Window.size().1) * reading_line
+  line = reading_line()
   for chapter in reverse Chapter.all {
     box = page.rect("#chapter-{chapter.name}") else continue
     if box.y < line and box.height > 0.0 {

@@ -190,7 +190,11 @@ test "a reader stays at the top, the feathers, the appendix or the end as the wi
       tab.resize(width, height)
       wait(50ms)
       box = tab.bounding_box(css(part))
-      expect (box.y + edge * (box.height - F64(height))).abs() < 3.0
+      adrift = box.y + edge * (box.height - F64(height))
+
+      // In a tall window, the page ends before the appendix can reach the top.
+      footer = tab.bounding_box(css("footer"))
+      expect min(adrift, footer.y + footer.height - F64(height)).abs() < 3.0
     }
   }
 }
