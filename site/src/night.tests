@@ -23,6 +23,11 @@ test "every seed tells the story that the town reported" (seed: Int) {
   }
 }
 
+test "in case 192, the barber flings on all that the baker sent him" {
+  throws = invent(192).record.throws
+  expect throws[1].size >= throws[0].size
+}
+
 test "a seed always invents the same night" { expect invent(7) == invent(7) }
 
 test "seeds differ in their streets and their culprits" {
