@@ -5,7 +5,7 @@ import ./cast { Trade, ring_trades }
 import ./depth { feathers_per_foot }
 import ./feuds { Feuds }
 import ./findings
-import ./record { Record, Shop, shop_count }
+import ./record { Record, Shop, Throw, shop_count }
 
 const reported_feet = 9
 const star_count = 40
@@ -27,6 +27,14 @@ pub data Night {
 pub fn invent(seed: Int) -> Night {
   claim identical(result.morning, replay(result.record.falls, result.record.throws))
   claim findings.culprit(result.morning) == result.culprit
+
+  // The baker throws at the barber, the barber at the pawnshop, and the pawnshop at the baker. A
+  // shovelful comes off the top, so one that's no smaller than the last passes all of it on.
+  spec first = result.record.throws
+  claim first.size >= 3 and 0 < first[0].size <= first[1].size <= first[2].size
+  claim result.trades_in(first[0]) == (:baker, :barber)
+    and result.trades_in(first[1]) == (:barber, :pawnshop)
+    and result.trades_in(first[2]) == (:pawnshop, :baker)
 
   // The star was counted forty times, and every other feather fewer.
   claim 0 <= result.star < result.morning.trails.size
@@ -63,6 +71,10 @@ pub fn invent(seed: Int) -> Night {
       star,
     }
   }
+}
+
+spec fn Night.trades_in(self, throw: Throw) -> (Trade, Trade) {
+  (@street[throw.from], @street[throw.to])
 }
 
 fn invent_street(edit rng: Rng) -> List<Trade> {

@@ -23,6 +23,17 @@ test "every seed tells the story that the town reported" (seed: Int) {
   }
 }
 
+test "each feather of the baker's first shovelful goes round and comes straight back" (seed: Int) {
+  set_time_limit(120s)
+  night = invent(seed)
+  sent = night.morning.trails.filter(trail => trail.any(stop => stop.round == 1))
+  expect not sent.is_empty()
+  for trail in sent {
+    expect trail.filter(stop => stop.round <= 3).map(stop => night.street[stop.shop])
+      == [:baker, :barber, :pawnshop, :baker]
+  }
+}
+
 test "in case 192, the barber flings on all that the baker sent him" {
   throws = invent(192).record.throws
   expect throws[1].size >= throws[0].size
