@@ -54,16 +54,19 @@ books, is only tested.
 **A seed invents the street and its feuds.**
 - Proved: From 260 to 350 feathers fall, and the official total is at least nine feet and less than
   ten. The rounds come in order, and no shop is in two of one round's shovelfuls.
-- Checked on every call: One feather was counted forty times, and every other fewer. That's proved
-  of each night that's returned, but only because a seed draws nights until it has such a one. Also,
-  replaying a shovelful that's larger than its pile would panic.
+- Checked on every call: One feather was counted forty times, and every other fewer. The first three
+  shovelfuls go from the baker to the barber, the pawnshop and the baker, and none is smaller than
+  the last. Those are proved of each night that's returned, but only because a seed draws nights
+  until it has such a one. Also, replaying a shovelful that's larger than its pile would panic.
 - Only tested: That search ends, and that panic never comes. A seed always gives the same night,
-  which opens with the baker, the barber and the pawnshop, and has no idle round.
+  which has no idle round. Each feather of the baker's first load is back after three rounds.
 
 ## Decisions
 
 - Forty feathers make an inch, and depths are rounded down. A night ends with the shovelful that
   reaches nine feet, so the gauge may read a few inches over.
+- A shovelful is 35 to 80 percent of a pile. So "the lot" that the pawnshop's sign tips back is all
+  that the baker and the barber sent, and usually some of its own, but not its whole roof.
 - A recount is blamed on the shop that threw the feather, and not on the one that wrote it down.
 - A shovelful is counted when it lands. A caption gives the figures for the end of its chapter.
 - A pile's figure drops by a whole shovelful as the throw begins, though the feathers lift off over

@@ -23,7 +23,8 @@ pub data Night {
 }
 
 // Nothing in a record is doctored to fit the story. The seed's street lives the night over and
-// over, until it has one with a clear culprit and a lone feather that was counted forty times.
+// over, until it has one where the baker's first load comes back to him, with a clear culprit and a
+// lone feather that was counted forty times.
 pub fn invent(seed: Int) -> Night {
   claim identical(result.morning, replay(result.record.falls, result.record.throws))
   claim findings.culprit(result.morning) == result.culprit
@@ -53,9 +54,7 @@ pub fn invent(seed: Int) -> Night {
     quarrels = feuds.invent(edit rng, street)
     falls = shake_quilt(edit rng)
     throws = quarrels.fight(edit rng, falls, reported_feet * feathers_per_foot)
-
-    // The pawnshop's sign has to tip back at least the whole of the barber's first load.
-    if throws[2].size < throws[1].size { continue }
+    if not first_load_comes_back(street, throws) { continue }
     morning = replay(falls, throws)
     culprit = findings.culprit(morning) else continue
     star = findings.most_counted(morning) else continue
@@ -75,6 +74,14 @@ pub fn invent(seed: Int) -> Night {
 
 spec fn Night.trades_in(self, throw: Throw) -> (Trade, Trade) {
   (@street[throw.from], @street[throw.to])
+}
+
+// Each shop of the ring has to take its turn, and pass on at least what it was just sent.
+fn first_load_comes_back(street: [Trade], throws: [Throw]) -> Bool {
+  (first, second, third) = (throws[0], throws[1], throws[2])
+  [street[first.from], street[second.from], street[third.from]] == ring_trades
+    and (first.to, second.to, third.to) == (second.from, third.from, first.from)
+    and first.size <= second.size <= third.size
 }
 
 fn invent_street(edit rng: Rng) -> List<Trade> {
