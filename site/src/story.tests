@@ -112,6 +112,13 @@ test "a phone shows each caption whole, and clear of the picture, while its chap
   }
 }
 
+test "a small phone on its side doesn't hide the real feathers behind the caption" {
+  tab = open_phone(568, 320)
+  read_to(tab, "first_duel", 0.5, 320)
+  caption = tab.bounding_box(css("#chapter-first_duel .caption"))
+  expect not caption.overlaps(tab.bounding_box(css(".tally .real")))
+}
+
 test "a finger throws a shovelful, and unthrows it" {
   tab = open_phone(375, 667)
   read_to(tab, "baker", 0.9, 667)
