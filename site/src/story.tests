@@ -119,6 +119,26 @@ test "a small phone on its side doesn't hide the real feathers behind the captio
   expect not caption.overlaps(tab.bounding_box(css(".tally .real")))
 }
 
+test "every size of window shows the sum and the street, with the gauge off its top" {
+  set_time_limit(300s)
+  tab = open_tab("/")
+  read_to(tab, "morning", 0.7)
+  for width in [1920, 1024, 840, 760, 640, 568, 480, 400, 320] {
+    for percent_of_height in [50, 110, 116, 130, 146, 180, 220] {
+      tab.resize(width, width * 100 / percent_of_height)
+      wait(50ms)
+      caption = tab.bounding_box(css("#chapter-morning .caption"))
+      for box in tab.bounding_boxes(css(".tally > div, .picture")) {
+        expect box.x >= 0.0 and box.x + box.width <= F64(width) and not box.overlaps(caption)
+      }
+
+      expect not tab.overflows_horizontally(css(".tally .gap"))
+      expect tab.bounding_box(css(".picture")).width > 0.4 * F64(width)
+      expect tab.bounding_box(css(".slice.neon-6 .share")).y < 0.0
+    }
+  }
+}
+
 test "a finger throws a shovelful, and unthrows it" {
   tab = open_phone(375, 667)
   read_to(tab, "baker", 0.9, 667)
