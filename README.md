@@ -73,6 +73,8 @@ books, is only tested.
   the first quarter of the round.
 - A reader who turns a phone, zooms or resizes the window stays at the same moment of the story, or
   as far through the same section after it.
+- In a small window the captions and the sum shrink, so that the sum and the street stay in sight.
+  The end of a caption that's still too tall shows as the reader scrolls on.
 - If routes tie for the busiest, as in case 27, the weather map lights and labels them all, and its
   caption names them all.
 - The piles on the roofs are drawn at a larger scale than the town hall's gauge.

@@ -9,6 +9,7 @@
   background: var(--sky);
 }
 
+.totals { position: relative; z-index: 1; container-type: inline-size }
 .picture { position: relative; width: 100%; height: 100%; overflow: visible }
 
 /* Whatever a chapter isn't about steps back. */
@@ -27,6 +28,9 @@
 
 @keyframes drizzle { to { transform: translateY(320px) } }
 
-@media (aspect-ratio < 1.15) {
+@media (aspect-ratio < 1.15), (width < 50rem) and (aspect-ratio < 1.45) {
   .stage { z-index: 1; height: var(--upright-stage); padding: 0; box-shadow: 0 0 8px 6px var(--night) }
+
+  /* The sum is no wider than the picture, which keeps it clear of the gauge. */
+  .totals { justify-self: center; width: min(100%, (var(--upright-stage) - 3.5rem) * 1.25) }
 }

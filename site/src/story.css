@@ -1,4 +1,4 @@
-.story { --captions-width: clamp(21rem, 32vw, 34rem) }
+.story { --captions-width: clamp(min(21rem, 52vw), 32vw, 34rem) }
 
 /* The captions are pulled up over the stage, which fills the window behind them. */
 .chapters {
@@ -57,8 +57,16 @@ cite { color: var(--faint); font-size: 0.8rem; font-style: normal }
   .caption { gap: 0.3rem; padding: 0.8rem 1rem }
 }
 
-/* In an upright window the stage takes the top, and the captions slide away under it. */
-@media (aspect-ratio < 1.15) {
+/* Smaller type keeps a narrowed caption inside a small window. */
+@media (height < 30rem) and (width < 40rem) {
+  h1 { font-size: 2rem }
+  h2 { font-size: 1.1rem }
+  .lede, .body, blockquote p { font-size: 0.9rem; line-height: 1.3 }
+}
+
+/* In an upright window, or a small squarish one, the stage takes the top, and the captions slide
+   away under it. stage.css has the same condition. */
+@media (aspect-ratio < 1.15), (width < 50rem) and (aspect-ratio < 1.45) {
   .chapters { width: auto; max-width: 38rem; margin: 0 auto; padding: 0 0.75rem 25vh }
   .opening { min-height: calc(100svh - var(--upright-stage)); gap: 0.75rem; padding: 1rem 0.5rem }
   .caption { top: calc(var(--upright-stage) + 0.6rem); gap: 0.35rem; padding: 0.8rem 1rem }

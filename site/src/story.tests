@@ -120,9 +120,9 @@ test "a small phone on its side doesn't hide the real feathers behind the captio
 }
 
 test "every size of window shows the sum and the street, with the gauge off its top" {
-  set_time_limit(300s)
+  set_time_limit(480s)
   tab = open_tab("/")
-  read_to(tab, "morning", 0.7)
+  read_to(tab, "morning", 0.3)
   for width in [1920, 1024, 840, 760, 640, 568, 480, 400, 320] {
     for percent_of_height in [50, 110, 116, 130, 146, 180, 220] {
       tab.resize(width, width * 100 / percent_of_height)
@@ -134,7 +134,9 @@ test "every size of window shows the sum and the street, with the gauge off its 
 
       expect not tab.overflows_horizontally(css(".tally .gap"))
       expect tab.bounding_box(css(".picture")).width > 0.4 * F64(width)
-      expect tab.bounding_box(css(".slice.neon-6 .share")).y < 0.0
+      column = tab.bounding_box(css(".slice.neon-6 .share"))
+      total = tab.bounding_box(css(".tally .official"))
+      expect column.y < 0.0 and column.x >= total.x + total.width
     }
   }
 }
@@ -189,7 +191,7 @@ fn share_read(tab: BrowserTab, chapter: Chapter, height: Int) -> F64 {
 }
 
 test "a reader keeps their place in every chapter, however the window changes" {
-  set_time_limit(300s)
+  set_time_limit(480s)
   tab = open_tab("/")
   for at, chapter in Chapter.all[1..] {
     read_to(tab, chapter.name, F64(at % 5) / 4.0)

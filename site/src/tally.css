@@ -1,9 +1,9 @@
 .tally {
-  --size: clamp(1.4rem, min(3.4vw, 5.5vh), 3.4rem);
-  position: relative;
-  z-index: 1;
+  /* The whole sum shrinks with a stage that's too narrow for it. */
+  --unit: min(1rem, 4.6cqw);
+  --size: clamp(1.4 * var(--unit), min(3.4vw, 5.5vh, 6.5cqw), 3.4rem);
   display: grid;
-  grid-template-columns: repeat(3, minmax(6.3rem, calc(var(--size) * 4.4)));
+  grid-template-columns: repeat(3, minmax(calc(6.3 * var(--unit)), calc(var(--size) * 4.4)));
   justify-content: center;
   gap: 0;
   margin: 0;
@@ -12,7 +12,7 @@
   white-space: nowrap;
 }
 
-dt, dd { margin: 0; color: var(--faint); font-size: max(0.72rem, var(--size) * 0.32); line-height: 1.3 }
+dt, dd { margin: 0; color: var(--faint); font-size: max(0.72 * var(--unit), var(--size) * 0.32); line-height: 1.3 }
 dt { font-weight: 600 }
 
 .amount {
