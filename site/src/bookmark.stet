@@ -19,7 +19,7 @@ pub fn Bookmark.new() -> Bookmark {
 }
 
 // Scrolls back to the bookmark if the story has changed size, and otherwise moves with the reader.
-// The window's own size won't do, since a phone's address bar changes that in the middle of a swipe.
+// The window's own size won't do, since a phone's address bar changes that in mid-swipe.
 pub fn Bookmark.keep_place(edit self) {
   story = box_of(".story")
   if (story.width - @story.width).abs() + (story.height - @story.height).abs() >= 1.0 {
