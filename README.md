@@ -40,9 +40,9 @@ books, is only tested.
   and then just the shovelfuls that took it from the top of a pile. The shovelfuls about to fly are
   just the next round's.
 - Proved, of the findings: Each route that was used is listed once, with its own shovelfuls and
-  feathers, and no other is. The busiest are all those that no route outdid. The culprit threw more
-  feathers than any other shop, and the most counted feather was counted more than any other. The
-  line-up's order has every feather once, starting with the most counted.
+  feathers, and no other is. The busiest are all those that no route outdid, once each. The culprit
+  threw more feathers than any other shop, and the most counted feather was counted more than any
+  other. The line-up's order has every feather once, starting with the most counted.
 - Only tested: The arcs, each caption's figures, and a feather's replay and diary.
 
 **Scrolling backward unthrows every shovelful.**

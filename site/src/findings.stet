@@ -95,6 +95,11 @@ pub fn busiest(among: [Route]) -> List<Route> {
 
   claim result.is_empty() == among.is_empty()
 
+  // No route is made to tie with itself.
+  claim every route in result {
+    result.count(other => other == route) == among.count(other => other == route)
+  }
+
   heaviest = among.max_by(route => route.feathers) else return []
   among.filter(route => route.feathers == heaviest.feathers)
 }
