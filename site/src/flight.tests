@@ -37,3 +37,14 @@ test "the feathers in the air are just those of the round's shovelfuls" (seed: I
   throws = case.record.throws.filter(throw => throw.round == round)
   expect loads == Map.of(throws, throw => ((throw.from, throw.to), Int(throw.size)))
 }
+
+test "every feather has a place of its own, above the roof that it lies on" (seed: Int) {
+  set_time_limit(120s)
+  found = perches(invent(seed).morning)
+  expect Set.of(found.map(spot => spot.place.text())).size == found.size
+
+  // The first roof runs from 17 to 131, and each of the others starts 120 further on.
+  for spot in found {
+    expect 17.0 < spot.place.x - 120.0 * F64(spot.shop) < 131.0 and 0.0 < spot.place.y < 590.0
+  }
+}
