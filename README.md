@@ -59,7 +59,8 @@ books, is only tested.
   the last. Those are proved of each night that's returned, but only because a seed draws nights
   until it has such a one. Also, replaying a shovelful that's larger than its pile would panic.
 - Only tested: That search ends, and that panic never comes. A seed always gives the same night,
-  which has no idle round. Each feather of the baker's first load is back after three rounds.
+  which has no idle round. Each feather of the baker's first load is back after three rounds. Until
+  the brawl, the shops throw just as the captions' feuds say.
 
 ## Decisions
 

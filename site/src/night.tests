@@ -39,6 +39,23 @@ test "in case 192, the barber flings on all that the baker sent him" {
   expect throws[1].size >= throws[0].size
 }
 
+test "until the brawl, each shop throws only as its own feud says" (seed: Int) {
+  set_time_limit(120s)
+  night = invent(seed)
+  for throw in night.record.throws.filter(early => early.round < night.feuds.brawl_round) {
+    target = night.street[throw.to]
+    expect match night.street[throw.from] {
+      :baker => target == :barber
+      :barber => target == :pawnshop
+      :pawnshop => target == :baker
+      else => night.feuds.duels.any(
+        duel => duel.first_round <= throw.round
+          and [(throw.from, throw.to), (throw.to, throw.from)].has(duel.shops)
+      )
+    }
+  }
+}
+
 test "a seed always invents the same night" { expect invent(7) == invent(7) }
 
 test "seeds differ in their streets and their culprits" {
