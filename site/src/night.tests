@@ -58,6 +58,14 @@ test "until the brawl, each shop throws only as its own feud says" (seed: Int) {
 
 test "a seed always invents the same night" { expect invent(7) == invent(7) }
 
+// The footer promises this. If these sums change, then shared addresses tell different nights.
+test "a case number goes on telling the night that it tells today" {
+  set_time_limit(120s)
+  nights = List.filled_by(200, at => invent(at + 1))
+  expect nights.sum(night => night.morning.official_total()) == 868_439
+  expect nights.sum(night => night.last_round()) == 9951
+}
+
 test "seeds differ in their streets and their culprits" {
   nights = List.filled_by(12, seed => invent(seed))
   expect Set.of(nights.map(night => night.street)).size == 12
