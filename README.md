@@ -73,7 +73,8 @@ books, is only tested.
 - A pile's figure drops by a whole shovelful as the throw begins, though the feathers lift off over
   the first quarter of the round.
 - A reader who turns a phone, zooms or resizes the window stays at the same moment of the story, or
-  as far through the same section after it.
+  as far through the same section after it. Back from another case uses the browser's saved
+  distance, so it misses the place if the window's height has changed since.
 - In a small window the captions and the sum shrink, so that the sum and the street stay in sight.
   The end of a caption that's still too tall shows as the reader scrolls on.
 - If routes tie for the busiest, as in case 27, the weather map lights and labels them all, and its
