@@ -6,7 +6,9 @@ shovelling the same few hundred feathers onto each other, and wrote down every a
 
 - **Scroll** to play the night, the audit and the sentence. Scroll back to unthrow it all.
 - **Pick any feather** at the end, by pointer or arrow keys, to replay its night and read its diary.
-- **Open another case** for a new street. The seed is in the address, as in `/?case=1810`.
+- **Hear the appeal:** confiscate any of the shovels, and see the same night without them.
+- **Open another case** for a new street. The seed and the confiscated shovels are in the address,
+  as in `/?case=1810&without=baker,fishmonger`.
 
 It's written in Stet, whose pages are experimental. It has only been tried in Chromium.
 
@@ -62,12 +64,24 @@ books, is only tested.
   which has no idle round. Each feather of the baker's first load is back after three rounds. Until
   the brawl, the shops throw just as the captions' feuds say.
 
+**A retrial replays the same record, without the confiscated shovels.**
+- A shop without a shovel throws nothing. Every other shovelful keeps its time, target and size, or
+  is all that its roof holds if that's less. From a bare roof there's none.
+- Taking one more shovel never raises the official total, at any time of the night.
+- A retrial has all the real feathers and no others. Its total is those plus its shovelfuls, and its
+  two savings add up to its difference from the real night.
+- With no shovel taken, it's the real night, which the story, the feathers and the appendix always tell.
+
+**The verdict is upheld if no shovel alone saves more than the culprit's.**
+- Otherwise it's unsafe, and the ruling names every shop that saves the most.
+
 ## Decisions
 
 - Forty feathers make an inch, and depths are rounded down. A night ends with the shovelful that
   reaches nine feet, so the gauge may read a few inches over.
 - A shovelful is 35 to 80 percent of a pile. So "the lot" that the pawnshop's sign tips back is all
   that the baker and the barber sent, and usually some of its own, but not its whole roof.
+- The owner has settled both of those, and no case's night may change again.
 - A recount is blamed on the shop that threw the feather, and not on the one that wrote it down.
 - A shovelful is counted when it lands. A caption gives the figures for the end of its chapter.
 - A pile's figure drops by a whole shovelful as the throw begins, though the feathers lift off over
@@ -80,6 +94,13 @@ books, is only tested.
 - If routes tie for the busiest, as in case 27, the weather map lights and labels them all, and its
   caption names them all.
 - The piles on the roofs are drawn at a larger scale than the town hall's gauge.
+- The gauge's badge rides on the column, and waits at the top of the screen once the column has left
+  it. A tick's label is left out while the badge would touch it.
+- Dawn comes with the next morning and stays for the inquiry. Scrolling back brings back the night.
+- On a phone, either way up, one line under the street says what the figures under the doors are.
+- The address names the confiscated shovels in street order. It's read in any order, ignoring repeats
+  and names that aren't in the street. A change of choice adds no step for Back, and leaves the
+  reader, the focus and the picked feather alone. Another case starts with none taken.
 - A case number that can't be read gives case 1810.
 - With reduced motion, the drizzle stops and a picked feather doesn't play by itself.
 
