@@ -50,6 +50,17 @@ pub spec fn thrown_by(shop: Shop, throws: [Throw]) -> Int {
   throws.sum(throw => if throw.from == shop { throw.size } else { 0 })
 }
 
+pub spec fn held_by(shop: Shop, falls: [Shop], throws: [Throw]) -> Int {
+  fallen_on(shop, falls) + thrown_at(shop, throws) - thrown_by(shop, throws)
+}
+
+// Whether each shovelful has at least one feather, and no more than its roof holds by then.
+pub spec fn never_overdraws(falls: [Shop], throws: [Throw]) -> Bool {
+  last = throws.last() else return true
+  earlier = throws[..throws.size - 1]
+  never_overdraws(falls, earlier) and 1 <= last.size <= held_by(last.from, falls, earlier)
+}
+
 pub spec fn thrown_along(from: Shop, to: Shop, throws: [Throw]) -> Int {
   claim if shovelfuls_along(from, to, throws) == 0 { result == 0 }
 
