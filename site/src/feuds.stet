@@ -1,7 +1,7 @@
 // Who throws at whom, and when.
 import random { Rng }
 import ./cast { Trade, ring_trades }
-import ./record { Shop, Throw, are_apart, is_orderly, shop_count }
+import ./record { Shop, Throw, are_apart, held_by, is_orderly, never_overdraws, shop_count }
 
 // Two shops that throw at each other. Whichever has more snow takes the next turn.
 pub data Duel { shops: (Shop, Shop), grievance: Text, first_round: Int }
@@ -76,6 +76,7 @@ pub fn Feuds.fight(self, edit rng: Rng, falls: [Shop], limit: Int) -> List<Throw
 
   claim every throw in result { 1 <= throw.size <= falls.size }
   claim is_orderly(result)
+  claim never_overdraws(falls, result)
 
   var piles = List.filled_by(shop_count, shop => Int(falls.count(roof => roof == shop)))
   var throws = List<Throw>(), total: Int = falls.size, round = 0
@@ -87,6 +88,8 @@ pub fn Feuds.fight(self, edit rng: Rng, falls: [Shop], limit: Int) -> List<Throw
       and piles.all(pile => pile >= 0)
     invariant every throw in throws { 1 <= throw.size <= falls.size }
     invariant is_orderly(throws) and round >= 0 and throws.all(throw => throw.round <= round)
+    invariant never_overdraws(falls, throws)
+    invariant every shop: Shop { piles[shop] == held_by(shop, falls, throws) }
 
     round += 1
     aims = @aims(edit rng, round, piles)
@@ -97,6 +100,8 @@ pub fn Feuds.fight(self, edit rng: Rng, falls: [Shop], limit: Int) -> List<Throw
         and piles.sum() == falls.size
         and piles.all(pile => pile >= 0)
       invariant every throw in throws { 1 <= throw.size <= falls.size }
+      invariant never_overdraws(falls, throws)
+      invariant every shop: Shop { piles[shop] == held_by(shop, falls, throws) }
       invariant is_orderly(throws)
       invariant every throw in throws {
         throw.round < round

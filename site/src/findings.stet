@@ -103,3 +103,17 @@ pub fn busiest(among: [Route]) -> List<Route> {
   heaviest = among.max_by(route => route.feathers) else return []
   among.filter(route => route.feathers == heaviest.feathers)
 }
+
+// The official total once the quilt is shaken, and then after each round up to `last_round`.
+pub fn running_totals(falls: [Shop], throws: [Throw], last_round: Int) -> List<Int> {
+  claim result.size == last_round + 1
+  claim every round, total in result { total == entered_by(round, falls, throws) }
+
+  List.filled_by(last_round + 1, round => {
+    falls.size + throws.filter(throw => throw.round <= round).sum(throw => throw.size)
+  })
+}
+
+pub spec fn entered_by(round: Int, falls: [Shop], throws: [Throw]) -> Int {
+  falls.size + throws.sum(throw => if throw.round <= round { throw.size } else { 0 })
+}

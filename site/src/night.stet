@@ -5,7 +5,7 @@ import ./cast { Trade, ring_trades }
 import ./depth { feathers_per_foot }
 import ./feuds { Feuds }
 import ./findings
-import ./record { Record, Shop, Throw, shop_count }
+import ./record { Record, Shop, Throw, never_overdraws, shop_count }
 
 const reported_feet = 9
 const star_count = 40
@@ -28,6 +28,7 @@ pub data Night {
 pub fn invent(seed: Int) -> Night {
   claim identical(result.morning, replay(result.record.falls, result.record.throws))
   claim findings.culprit(result.morning) == result.culprit
+  claim never_overdraws(result.record.falls, result.record.throws)
 
   // The baker throws at the barber, the barber at the pawnshop, and the pawnshop at the baker. A
   // shovelful comes off the top, so one that's no smaller than the last passes all of it on.

@@ -1,5 +1,6 @@
 // The same night over again, without some of its shovels. Nothing is drawn afresh.
 import ./books { Books, feathers_match, ledgers_match, replay }
+import ./findings { entered_by }
 import ./record { Record, Shop, Throw, held_by, never_overdraws, shop_count }
 
 pub data Retrial {
@@ -29,6 +30,11 @@ pub fn retry(record: Record, taken: [Shop]) -> Retrial {
   claim result.confiscated + result.shortfall == volume(record.throws) - volume(result.throws)
   claim result.shortfall >= 0
 
+  // With no shovel taken, it's the real night. `invent` claims that no real night overdraws.
+  claim if taken.is_empty() and never_overdraws(record.falls, record.throws) {
+    result.throws == record.throws
+  }
+
   var piles = List.filled_by(shop_count, shop => Int(record.falls.count(roof => roof == shop)))
   var throws = List<Throw>(), confiscated = 0, shortfall = 0
   for done, real in record.throws {
@@ -51,6 +57,7 @@ pub fn retry(record: Record, taken: [Shop]) -> Retrial {
     piles[real.to] += size
   }
 
+  proof taking_none_changes_nothing(record.falls, record.throws, taken)
   Retrial { throws, morning: replay(record.falls, throws), confiscated, shortfall }
 }
 
@@ -64,3 +71,37 @@ pub spec fn retried(falls: [Shop], throws: [Throw], taken: [Shop]) -> [Throw] {
 }
 
 pub spec fn volume(throws: [Throw]) -> Int { throws.sum(throw => throw.size) }
+
+proof fn taking_none_changes_nothing(falls: [Shop], throws: [Throw], taken: [Shop]) {
+  claim if taken.is_empty() and never_overdraws(falls, throws) {
+    retried(falls, throws, taken) == throws
+  }
+
+  if throws.size > 0 {
+    taking_none_changes_nothing(falls, throws[..throws.size - 1], taken)
+  }
+}
+
+// Taking more shovels never raises the official total, at any time of the night.
+pub proof fn taking_more_never_adds(
+  falls: [Shop],
+  throws: [Throw],
+  fewer: [Shop],
+  more: [Shop],
+  round: Int,
+) {
+  require every shop in fewer { more.has(shop) }
+
+  spec lenient = retried(falls, throws, fewer)
+  spec strict = retried(falls, throws, more)
+  claim entered_by(round, falls, strict) <= entered_by(round, falls, lenient)
+
+  // That's because no shop that can still throw ever has more on its roof.
+  claim every shop: Shop {
+    more.has(shop) or 0 <= held_by(shop, falls, strict) <= held_by(shop, falls, lenient)
+  }
+
+  if throws.size > 0 {
+    taking_more_never_adds(falls, throws[..throws.size - 1], fewer, more, round)
+  }
+}

@@ -92,3 +92,20 @@ test "a retrial matches a night that's played one feather at a time" (
   expect retrial.morning.trails.map(trail => Int(trail.size)) == counts
   expect (retrial.confiscated, retrial.shortfall) == (stopped, missing)
 }
+
+test "at midnight, which is round 20, the fishmonger isn't missed yet but the baker is" {
+  real = invent(1810).record
+  choices: List<List<Shop>> = [[], [fishmonger], [baker, fishmonger], everyone]
+  totals = choices.map(taken => findings.running_totals(real.falls, retry(real, taken).throws, 52))
+  expect totals.map(line => (line[0], line[20], line[52]))
+    == [(286, 1146, 4333), (286, 1146, 2974), (286, 600, 1051), (286, 286, 286)]
+}
+
+test "taking one more shovel never raises the total" (seed: Int, taken: List<Shop>, next: Shop) {
+  set_time_limit(120s)
+  case = invent(seed)
+  (falls, end) = (case.record.falls, case.last_round())
+  before = findings.running_totals(falls, retry(case.record, taken).throws, end)
+  after = findings.running_totals(falls, retry(case.record, taken + [next]).throws, end)
+  for round in 0..=end { expect after[round] <= before[round] }
+}
