@@ -12,16 +12,28 @@ const width = 56.0
 const usual_foot = 150.0
 const audit_foot = 54.0
 
-pub view Gauge(books: Books, cue: Cue, culprit: Shop) {
+// The reading's middle stays this far from the column's top and from the screen's.
+const reading_margin = 24.0
+
+// A tick's label would touch the reading if their middles were any closer than this.
+const tick_clearance = 35.0
+
+// `ceiling` is where the top of the screen is, in the picture's units.
+pub view Gauge(books: Books, cue: Cue, culprit: Shop, ceiling: F64) {
   live stepped_back = eased(phase(cue.through(:audit), 0.0, 0.25)) - settled(cue)
   live foot = usual_foot + (audit_foot - usual_foot) * @stepped_back
   live per_feather = @foot / F64(feathers_per_foot)
   live remaining = books.official_total() - handed_back(books, cue)
   live real_height = F64(books.real_total()) * @per_feather
+  live top = roof_y - F64(@remaining) * @per_feather
+
+  // The reading rides on top of the column for as long as it can, and then points after it.
+  live reading_y = max(@top - reading_margin, ceiling + reading_margin)
 
   <g class="gauge" transform="translate({town_hall_x} {roof_y})">
     <rect class="tube" x={-width / 2.0} y={-9.2 * @foot} width={width} height={9.2 * @foot}/>
     for feet in 1..=9 {
+      if (roof_y - F64(feet) * @foot - @reading_y).abs() < tick_clearance { continue }
       <text class="tick" x={-width / 2.0} y={-F64(feet) * @foot}>"{feet} ft –"</text>
     }
     <rect
@@ -38,16 +50,15 @@ pub view Gauge(books: Books, cue: Cue, culprit: Shop) {
     </g>
   }
   if @remaining > 0 {
-    <Reading feathers={@remaining} top={roof_y - F64(@remaining) * @per_feather}/>
+    <Reading feathers={@remaining} y={@reading_y} points_up={@top < ceiling}/>
   }
 }
 
-// The reading rides on top of the column for as long as it can, and then points after it.
-view Reading(feathers: Int, top: F64) {
-  <g class="reading" transform="translate({town_hall_x} {max(top - 24.0, 40.0).to_fixed(1)})">
+view Reading(feathers: Int, y: F64, points_up: Bool) {
+  <g class="reading" transform="translate({town_hall_x} {y.to_fixed(1)})">
     <rect x="-72" y="-18" width="144" height="36" rx="18"/>
     <text y="8">
-      if top < 20.0 { "↑ " } {depth(feathers)}
+      if points_up { "↑ " } {depth(feathers)}
     </text>
   </g>
 }

@@ -48,3 +48,31 @@ test "partway through the audit, the gauge has lost just the slices that have le
   // That leaves 2,482 of the 4,333.
   expect tab.texts(css(".reading")) == ["5 ft 2 in"]
 }
+
+test "the badge rides on the column until that leaves the screen, and never touches a tick" {
+  set_time_limit(300s)
+  (window_width, height) = each((1280, 800), (375, 667))
+  tab = open_tab("/")
+  tab.resize(window_width, height)
+  for chapter in ["ring", "second_duel", "brawl", "audit", "verdict"] {
+    for tenths in 0..=10 {
+      read_to(tab, chapter, F64(tenths) / 10.0, height)
+      badge = tab.bounding_box(css(".reading rect"))
+      ticks = tab.bounding_boxes(css(".tick"))
+      expect ticks.size >= 7 and not ticks.any(tick => tick.overlaps(badge))
+      expect tab.bounding_box(css(".reading text")).width < badge.width
+      if chapter == "audit" or chapter == "verdict" { continue }
+
+      top = tab.bounding_boxes(css(".slice .share")).map(slice => slice.y).min() else 0.0
+      is_at_top = 0.0 <= badge.y < badge.height / 4.0
+      is_riding = 0.0 <= top - badge.y - badge.height < badge.height / 4.0
+      expect if top < 0.0 {
+        is_at_top
+      } else {
+        is_riding or (is_at_top and top < 2.0 * badge.height)
+      }
+
+      expect tab.has_text(css(".reading"), "↑") == (top < 0.0)
+    }
+  }
+}

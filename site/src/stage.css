@@ -31,6 +31,6 @@
 @media (aspect-ratio < 1.15), (width < 50rem) and (aspect-ratio < 1.45) {
   .stage { z-index: 1; height: var(--upright-stage); padding: 0; box-shadow: 0 0 8px 6px var(--night) }
 
-  /* The sum is no wider than the picture, which keeps it clear of the gauge. */
-  .totals { justify-self: center; width: min(100%, (var(--upright-stage) - 3.5rem) * 1.25) }
+  /* The sum is no wider than the picture, which keeps it clear of the gauge and its badge. */
+  .totals { justify-self: center; width: min(100%, (var(--upright-stage) - 4.5rem) * 1.25) }
 }

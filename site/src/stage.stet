@@ -1,4 +1,5 @@
 // The picture that stays on the screen while the story scrolls past it.
+import page
 import ./arcs { Arcs, Streaks }
 import ./books { Books }
 import ./gauge { Gauge }
@@ -14,6 +15,8 @@ import ./tally { Tally }
 import ./words
 
 pub view Stage(night: Night, cue: Cue) {
+  var ceiling = 0.0
+
   live rounds = cue.rounds_played(night)
 
   // These two are whole numbers, so the books are only replayed when something lands.
@@ -26,6 +29,14 @@ pub view Stage(night: Night, cue: Cue) {
 
   // The opening shows the town's report, and then the story winds back to the evening before.
   live ledgers = if cue.chapter == :opening { night.morning } else { @scene.books }
+
+  task follow_window {
+    await next_draw()
+    loop {
+      @ceiling = find_ceiling() else @ceiling
+      await Window.wait_for(["resize"])
+    }
+  }
 
   <div class="stage at-{cue.chapter.name}">
     <div class="drizzle"></div>
@@ -63,9 +74,17 @@ pub view Stage(night: Night, cue: Cue) {
       if @served > 0.0 {
         <Convict culprit={night.culprit} trade={night.street[night.culprit]} served={@served}/>
       }
-      <Gauge books={@ledgers} cue={cue} culprit={night.culprit}/>
+      <Gauge books={@ledgers} cue={cue} culprit={night.culprit} ceiling={@ceiling}/>
     </svg>
   </div>
+}
+
+// The top of the stage, in the picture's units. The picture stands on the stage's floor, and the
+// window decides how much sky there is above it.
+fn find_ceiling() -> F64? {
+  (stage, picture) = (try page.rect(".stage"), try page.rect(".picture"))
+  scale = min(picture.width / 1000.0, picture.height / 800.0)
+  if scale > 0.0 { 800.0 - stage.height / scale } else { none }
 }
 
 view Shops(night: Night, cue: Cue, ledgers: Books, airborne: [Throw], flown: F64) {

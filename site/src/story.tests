@@ -137,6 +137,11 @@ test "every size of window shows the sum and the street, with the gauge off its 
       column = tab.bounding_box(css(".slice.neon-6 .share"))
       total = tab.bounding_box(css(".tally .official"))
       expect column.y < 0.0 and column.x >= total.x + total.width
+
+      // The badge waits at the top, and covers none of the sum or the ticks.
+      badge = tab.bounding_box(css(".reading rect"))
+      expect 0.0 <= badge.y < badge.height / 4.0
+      expect not tab.bounding_boxes(css(".tick, .tally .official")).any(box => box.overlaps(badge))
     }
   }
 }

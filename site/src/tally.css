@@ -1,13 +1,13 @@
 .tally {
   /* The whole sum shrinks with a stage that's too narrow for it. */
-  --unit: min(1rem, 4.6cqw);
+  --unit: min(1rem, 4.45cqw);
   --size: clamp(1.4 * var(--unit), min(3.4vw, 5.5vh, 6.5cqw), 3.4rem);
   display: grid;
   grid-template-columns: repeat(3, minmax(calc(6.3 * var(--unit)), calc(var(--size) * 4.4)));
   justify-content: center;
   gap: 0;
   margin: 0;
-  padding: calc(var(--size) * 0.4) 13% 0 0;
+  padding: calc(var(--size) * 0.4) 15.5% 0 0;
   text-align: center;
   white-space: nowrap;
 }
