@@ -1,5 +1,17 @@
 .tube { fill: #ffffff0a; stroke: #ffffff30 }
-.tick { fill: var(--faint); font-size: calc(var(--chart-text) * 0.8); text-anchor: end; dominant-baseline: middle }
+
+/* The outline keeps a tick readable against the dawn. */
+.tick {
+  fill: var(--prose);
+  font-size: calc(var(--chart-text) * 0.8);
+  text-anchor: end;
+  dominant-baseline: middle;
+  paint-order: stroke;
+  stroke: #130f2eb0;
+  stroke-width: 3;
+  stroke-linejoin: round;
+}
+
 .real { fill: var(--snow) }
 .real, .share { shape-rendering: crispEdges }
 

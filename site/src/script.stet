@@ -66,6 +66,11 @@ pub fn Cue.feathers_landed(self, night: Night) -> Int {
     .to_int_clamped()
 }
 
+// How far dawn has come, from 0 to 1. The sky starts to pale during the last few shovelfuls.
+pub fn Cue.daylight(self) -> F64 {
+  (phase(@through(:brawl), 0.85, 1.0) + phase(@through(:morning), 0.0, 0.25)) / 2.0
+}
+
 // The night between two rounds.
 pub data Scene {
   thrown: List<Throw>,

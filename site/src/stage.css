@@ -20,6 +20,7 @@
 /* The opening doesn't give away what the town's snow is made of. */
 .at-opening :global(.slice) { color: var(--snow) }
 
+.dawn { position: absolute; inset: 0; background: var(--dawn) }
 .drizzle { position: absolute; inset: -400px -10% 0; rotate: 7deg; background: url(/drizzle.svg) }
 
 @media (prefers-reduced-motion: no-preference) {

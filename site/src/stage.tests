@@ -57,3 +57,14 @@ test "each of three shovelfuls flies between its own two roofs" {
   expect over_each_shop == numbers(tab, ".picture .pile")
   expect over_each_shop.sum() == 286 - 12 - 6 - 66
 }
+
+test "dawn comes with the next morning, stays for the inquiry, and goes on the way back" {
+  set_time_limit(120s)
+  tab = open_tab("/")
+  expect tab.attribute(css(".dawn"), "style") == "opacity: 0;"
+  stops = [("brawl", 0), ("morning", 1), ("sentence", 1), ("morning", 1), ("brawl", 0)]
+  for (chapter, daylight) in stops {
+    read_to(tab, chapter, 0.5)
+    expect tab.attribute(css(".dawn"), "style") == "opacity: {daylight};"
+  }
+}
