@@ -10,7 +10,7 @@ import ./record { Throw, shop_count }
 import ./script { Cue, scene_after }
 import ./sentence { Convict, Pitch, coating }
 import ./snow { Feathers, Piles }
-import ./street { Shopfront, Skyline, TownHall }
+import ./street { Legend, Shopfront, Skyline, TownHall }
 import ./tally { Tally }
 import ./words
 
@@ -62,6 +62,7 @@ pub view Stage(night: Night, cue: Cue) {
         <Streaks airborne={@airborne} flown={@flown}/>
       </g>
       <Shops night={night} cue={cue} ledgers={@ledgers} airborne={@airborne} flown={@flown}/>
+      <Legend text="Feathers entered in each shop’s ledger"/>
       <TownHall
         minutes={words.minutes_after_noon(@rounds)}
         figure={@ledgers.official_total().with_commas()}

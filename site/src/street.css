@@ -26,9 +26,12 @@ text { text-anchor: middle }
 .plaque { fill: currentColor; font: 700 16px var(--font-story) }
 
 .figure { fill: currentColor; font-size: 25px; font-weight: 700 }
-.unit { fill: var(--faint); font-size: 14px }
+.unit, .legend { fill: var(--faint); font-size: 14px }
+.legend { display: none }
 
-@media (width < 40rem) {
-  .figure { font-size: 36px; translate: 0 10px }
-  .unit { display: none }
+@media (width < 40rem), (height < 30rem) {
+  .figure { font-size: 33px; translate: 0 -4px }
+  .unit, .legend { display: inline; font-size: 26px; translate: 0 4px }
+  .shop .unit { display: none }
+  .puddle { opacity: 0.25 }
 }

@@ -83,6 +83,11 @@ pub view TownHall(minutes: F64, figure: Str, unit: Str) {
   </g>
 }
 
+// On a phone there's no room for a unit under each shop's figure, so this line serves them all.
+pub view Legend(text: Str) {
+  <text class="legend" x={shop_x(3)} y={roof_y + 199.0}>{text}</text>
+}
+
 view Figure(figure: Str, unit: Str) {
   <text class="figure" y="181">{figure}</text>
   <text class="unit" y="199">{unit}</text>

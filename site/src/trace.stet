@@ -6,7 +6,7 @@ import ./night { Night }
 import ./record { shop_count }
 import ./script { phase }
 import ./snow { feather_outline }
-import ./street { Shopfront, Skyline, TownHall }
+import ./street { Legend, Shopfront, Skyline, TownHall }
 import ./words { minutes_after_noon }
 
 // `played` counts flights, so at 2.5 the feather is halfway through its third.
@@ -41,6 +41,7 @@ pub view Trace(night: Night, trail: [Arrival], entries: [Entry], played: F64) {
           is_dark={visits == 0}
         />
       }
+      <Legend text="Times that each shop counted this feather"/>
       <TownHall
         minutes={minutes_after_noon(F64(trail[@stop].round))}
         figure="{@stop + 1}×"
