@@ -1,0 +1,17 @@
+// The confiscated shovels, as the address holds them.
+import ./cast { Trade }
+import ./record { Shop, shop_count }
+
+// The shops that a list such as "baker,fishmonger" names, in street order.
+pub fn named_in(without: Str, street: [Trade]) -> List<Shop> {
+  names = without.split(',').list()
+  List.filled_by(shop_count, shop => Shop(shop)).filter(shop => names.has(street[shop].name))
+}
+
+pub fn address(seed: Int, street: [Trade], taken: [Shop]) -> Href {
+  names = taken.sorted().map(shop => street[shop].name).join(",")
+  path = if taken.is_empty() { "/?case={seed}" } else { "/?case={seed}&without={names}" }
+
+  // A literal Href would write each comma as %2C.
+  Href.on_this_site(path) else panic("a number and some trades make a plain address")
+}
