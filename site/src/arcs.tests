@@ -7,13 +7,13 @@ with test_tabs
 test "an arc appears when its first shovelful has landed" {
   tab = open_tab("/")
   read_to(tab, "barber", 0.5)
-  expect tab.count(css(".arc")) == 1 and tab.count(css(".streak.neon-2")) == 1
-  expect tab.attribute(css(".arc.neon-1.to-2 .band"), "stroke-width") == "0.75"
+  expect tab.count(css(".stage .arc")) == 1 and tab.count(css(".streak.neon-2")) == 1
+  expect tab.attribute(css(".stage .arc.neon-1.to-2 .band"), "stroke-width") == "0.75"
   read_to(tab, "barber", 1.0)
-  expect tab.count(css(".arc")) == 2 and tab.count(css(".streak")) == 0
+  expect tab.count(css(".stage .arc")) == 2 and tab.count(css(".streak")) == 0
 
   // It runs from the barber's roof, which is 257 to 371, to the pawnshop's, which is 497 to 611.
-  path = tab.attribute(css(".arc.neon-2.to-4 .band"), "d") else ""
+  path = tab.attribute(css(".stage .arc.neon-2.to-4 .band"), "d") else ""
   expect path.starts_with("M344.0 590.0") and path.ends_with("552.0 590.0")
 }
 
@@ -22,14 +22,14 @@ test "the pawnshop's sign tips toward the baker, and its arc points that way" {
   read_to(tab, "pawnshop", 0.35)
   expect tab.attribute(css(".picture .neon-4 .sign"), "transform") == "rotate(-35.0 0 28)"
   read_to(tab, "pawnshop", 1.0)
-  expect tab.attribute(css(".arc.neon-4.to-1 .arrow"), "d") == "M4 -6 L-4 0 L4 6"
+  expect tab.attribute(css(".stage .arc.neon-4.to-1 .arrow"), "d") == "M4 -6 L-4 0 L4 6"
 }
 
 test "the weather map has every route, and labels the busiest" {
   tab = open_tab("/")
   read_to(tab, "morning", 0.5)
-  expect tab.count(css(".arc")) == 16 and tab.count(css(".arc.faded")) == 15
-  expect tab.attribute(css(".arc.neon-5.to-6:not(.faded) .band"), "stroke-width") == "23.67"
+  expect tab.count(css(".stage .arc")) == 16 and tab.count(css(".stage .arc.faded")) == 15
+  expect tab.attribute(css(".stage .arc.neon-5.to-6:not(.faded) .band"), "stroke-width") == "23.67"
   expect tab.texts(css(".load")) == ["568 feathers"]
   expect tab.has_text(
     css("#chapter-morning .body"),
@@ -46,7 +46,7 @@ test "each arc is as thick as all that the record throws along it" {
   }
 
   for (from, to), feathers in loads {
-    width = tab.attribute(css(".arc.neon-{from}.to-{to} .band"), "stroke-width")
+    width = tab.attribute(css(".stage .arc.neon-{from}.to-{to} .band"), "stroke-width")
     expect width == (F64(feathers) / 24.0).to_fixed(2)
   }
 }
@@ -54,8 +54,9 @@ test "each arc is as thick as all that the record throws along it" {
 test "routes that tie for the busiest are all lit, labelled and named" {
   tab = open_tab("/?case=27")
   read_to(tab, "morning", 0.5)
-  expect tab.count(css(".arc")) == 19 and tab.count(css(".arc.faded")) == 17
-  expect tab.count(css(".arc.neon-4.to-2:not(.faded), .arc.neon-0.to-1:not(.faded)")) == 2
+  expect tab.count(css(".stage .arc")) == 19 and tab.count(css(".stage .arc.faded")) == 17
+  expect tab.count(css(".stage .arc.neon-4.to-2:not(.faded), .stage .arc.neon-0.to-1:not(.faded)"))
+    == 2
   expect tab.texts(css(".load.neon-4, .load.neon-0")) == ["423", "423"]
   expect tab.has_text(
     css("#chapter-morning .body"),

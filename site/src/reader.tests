@@ -6,7 +6,7 @@ pub fn read_to(tab: BrowserTab, chapter: Str, progress: F64, height: Int = 800) 
   box = tab.bounding_box(css("#chapter-{chapter}"))
   share = if progress == 1.0 { 0.82 } else { 0.15 + 0.65 * progress }
   reading_line = 0.75 * F64(height)
-  tab.scroll_by(css(".tally"), 0.0, (box.y + box.height * share - reading_line).round())
+  tab.scroll_by(css(".stage .tally"), 0.0, (box.y + box.height * share - reading_line).round())
   wait(100ms)
 }
 
@@ -15,4 +15,4 @@ pub fn numbers(tab: BrowserTab, selector: Str) -> List<Int> {
 }
 
 // The real feathers, the gap and the official total.
-pub fn tally(tab: BrowserTab) -> List<Int> { numbers(tab, ".tally .amount") }
+pub fn tally(tab: BrowserTab) -> List<Int> { numbers(tab, ".stage .tally .amount") }

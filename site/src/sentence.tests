@@ -15,7 +15,7 @@ test "every feather sticks to the culprit, and nobody writes them down" {
   read_to(tab, "sentence", 1.0)
   convict = tab.bounding_box(css(".convict.neon-5"))
   hen = tab.bounding_boxes(css(".pitch ellipse"))
-  feathers = tab.bounding_boxes(css(".feathers path"))
+  feathers = tab.bounding_boxes(css(".stage .feathers path"))
   expect hen.any(part => part.overlaps(convict))
   expect feathers.count(feather => hen.any(part => part.overlaps(feather))) == 286
   expect tally(tab) == [286, 4047, 4333]

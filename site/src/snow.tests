@@ -12,7 +12,7 @@ test "the piles grow as the feathers land" {
   expect tally(tab) == [286, 286 - landed, landed]
   read_to(tab, "survey", 0.5)
   expect numbers(tab, ".picture .pile") == [52, 40, 36, 36, 39, 47, 36]
-  bars = tab.bounding_boxes(css(".pile rect"))
+  bars = tab.bounding_boxes(css(".stage .pile rect"))
   expect (bars[0].height / bars[1].height - 52.0 / 40.0).abs() < 0.001
 }
 
@@ -20,12 +20,12 @@ test "the baker's shovelful flies in his colour, and lands on the barber" {
   tab = open_tab("/")
   read_to(tab, "baker", 0.5)
   expect tab.count(css(".flying")) == 18 and tab.count(css(".flying.neon-1")) == 18
-  expect tab.count(css(".feathers path")) == 286
+  expect tab.count(css(".stage .feathers path")) == 286
   expect numbers(tab, ".picture .pile") == [52, 22, 36, 36, 39, 47, 36]
 
   read_to(tab, "baker", 1.0)
   expect numbers(tab, ".picture .pile") == [52, 22, 54, 36, 39, 47, 36]
-  drawn = tab.bounding_boxes(css(".feathers path"))
+  drawn = tab.bounding_boxes(css(".stage .feathers path"))
   over_each_shop = tab.bounding_boxes(css(".picture .shop .wall"))
     .map(wall => Int(drawn.count(box => wall.x < box.x < wall.x + wall.width)))
   expect over_each_shop == [52, 22, 54, 36, 39, 47, 36]

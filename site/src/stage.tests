@@ -52,7 +52,7 @@ test "each of three shovelfuls flies between its own two roofs" {
     expect load.count(box => left.x < box.x < right.x + right.width and box.y < left.y) == size
   }
 
-  lying = tab.bounding_boxes(css(".feathers path:not(.flying)"))
+  lying = tab.bounding_boxes(css(".stage .feathers path:not(.flying)"))
   over_each_shop = walls.map(wall => Int(lying.count(box => wall.x < box.x < wall.x + wall.width)))
   expect over_each_shop == numbers(tab, ".picture .pile")
   expect over_each_shop.sum() == 286 - 12 - 6 - 66

@@ -26,7 +26,7 @@ test "the ledgers gain each shovelful, and the real number never moves" {
   read_to(tab, "morning", 0.5)
   expect tally(tab) == [286, 4047, 4333]
   expect numbers(tab, ".picture .figure") == [664, 631, 486, 631, 599, 688, 634, 4333]
-  expect tab.is_visible("in 123 shovelfuls") and tab.is_visible("or 9 ft")
+  expect tab.texts(css(".stage .amount + dd"))[1..] == ["in 123 shovelfuls", "or 9 ft"]
 }
 
 test "the captions and the town hall's clock keep the record's time" {
@@ -41,8 +41,8 @@ test "the captions and the town hall's clock keep the record's time" {
 
 // The figures, and where each feather, arc and slice is drawn.
 fn snapshot(tab: BrowserTab) -> (List<Text>, List<BoundingBox>) {
-  figures = tab.texts(css(".tally dd, .picture text"))
-  (figures, tab.bounding_boxes(css(".feathers path, .arc, .slice, .gauge .real")))
+  figures = tab.texts(css(".stage .tally dd, .picture text"))
+  (figures, tab.bounding_boxes(css(".stage .feathers path, .stage .arc, .slice, .gauge .real")))
 }
 
 test "scrolling backward unthrows every shovelful" {
@@ -116,7 +116,7 @@ test "a small phone on its side doesn't hide the real feathers behind the captio
   tab = open_phone(568, 320)
   read_to(tab, "first_duel", 0.5, 320)
   caption = tab.bounding_box(css("#chapter-first_duel .caption"))
-  expect not caption.overlaps(tab.bounding_box(css(".tally .real")))
+  expect not caption.overlaps(tab.bounding_box(css(".stage .tally .real")))
 }
 
 test "every size of window shows the sum and the street, with the gauge off its top" {
@@ -128,20 +128,21 @@ test "every size of window shows the sum and the street, with the gauge off its 
       tab.resize(width, width * 100 / percent_of_height)
       wait(50ms)
       caption = tab.bounding_box(css("#chapter-morning .caption"))
-      for box in tab.bounding_boxes(css(".tally > div, .picture")) {
+      for box in tab.bounding_boxes(css(".stage .tally > div, .picture")) {
         expect box.x >= 0.0 and box.x + box.width <= F64(width) and not box.overlaps(caption)
       }
 
-      expect not tab.overflows_horizontally(css(".tally .gap"))
+      expect not tab.overflows_horizontally(css(".stage .tally .gap"))
       expect tab.bounding_box(css(".picture")).width > 0.4 * F64(width)
       column = tab.bounding_box(css(".slice.neon-6 .share"))
-      total = tab.bounding_box(css(".tally .official"))
+      total = tab.bounding_box(css(".stage .tally .official"))
       expect column.y < 0.0 and column.x >= total.x + total.width
 
       // The badge waits at the top, and covers none of the sum or the ticks.
       badge = tab.bounding_box(css(".reading rect"))
       expect 0.0 <= badge.y < badge.height / 4.0
-      expect not tab.bounding_boxes(css(".tick, .tally .official")).any(box => box.overlaps(badge))
+      expect not tab.bounding_boxes(css(".tick, .stage .tally .official"))
+        .any(box => box.overlaps(badge))
     }
   }
 }
@@ -168,7 +169,7 @@ test "the stage follows a resized window without waiting for a scroll" {
   wait(100ms)
   resized = snapshot(tab)
   for distance in [300.0, -300.0] {
-    tab.scroll_by(css(".tally"), 0.0, distance)
+    tab.scroll_by(css(".stage .tally"), 0.0, distance)
     wait(100ms)
     expect (snapshot(tab) == resized) == (distance < 0.0)
   }
@@ -247,6 +248,6 @@ test "a reload in the middle of the night leaves every feather where it was" {
 
   // Shovelfuls that this page never saw thrown can still be unthrown.
   read_to(tab, "survey", 0.5, height)
-  expect tally(tab) == [286, 0, 286] and tab.count(css(".arc")) == 0
+  expect tally(tab) == [286, 0, 286] and tab.count(css(".stage .arc")) == 0
   expect numbers(tab, ".picture .pile") == [52, 40, 36, 36, 39, 47, 36]
 }
