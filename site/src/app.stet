@@ -1,5 +1,6 @@
 // The Blizzard Inquiry: a scrolling story of how one shake of a quilt became nine feet of snow.
 import router
+import ./appeal { Appeal }
 import ./appendix { Appendix }
 import ./night { invent }
 import ./story { Story }
@@ -8,18 +9,20 @@ import ./tracer { Tracer }
 const first_case = 1810
 const cases_on_file = 99_999
 
-// The case number is the seed, and it's in the address so that a night can be shared.
-view Page(case: Int = first_case) at "/" {
+// The case number is the seed, and it's in the address so that a night can be shared. So are the
+// shovels that the appeal has confiscated.
+view Page(case: Int = first_case, without: Text = "") at "/" {
   <title>"The Blizzard Inquiry"</title>
-  <Inquiry key={case} seed={case}/>
+  <Inquiry key={case} seed={case} without={without}/>
 }
 
-view Inquiry(seed: Int) {
+view Inquiry(seed: Int, without: Str) {
   live evidence = invent(seed)
 
   <main class="dark">
     <Story night={@evidence}/>
     <Tracer night={@evidence}/>
+    <Appeal night={@evidence} without={without}/>
     <Appendix night={@evidence}/>
     <footer>
       <p class="stamp">"Case {seed} closed"</p>

@@ -38,7 +38,10 @@ fn landmarks() -> List<F64> {
   end = whole.height - F64(Window.size().1)
   chapters = Chapter.all[1..].map(chapter => box_of("#chapter-{chapter.name}"))
   edges = [chapters[0].y] + chapters.map(box => box.y + box.height)
-  sections = [box_of(".tracer"), box_of(".appendix")].map(box => min(box.y - whole.y, end))
+
+  // The page scrolls by whole pixels, and a stray half would grow with the section that it's in.
+  sections =
+    [".tracer", ".appeal", ".appendix"].map(part => min((box_of(part).y - whole.y).round(), end))
   [0.0] + edges.map(edge => edge - whole.y - reading_line()) + sections + [end]
 }
 

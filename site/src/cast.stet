@@ -17,6 +17,11 @@ pub table Trade | sign: Str | entry: Str                  | excuse: Str {
   psychic       | "PSYCHIC" | "just as foretold"          | "I knew they were going to, so I retaliated first."
 }
 
+// What the shop throws its snow with.
+pub fn Trade.tool(self) -> Str {
+  if self == :pawnshop { "sign" } else { "shovel" }
+}
+
 // What the keeper says on being found guilty.
 pub table plea(trade: Trade) -> Str {
   :baker      => "Thirteen to the dozen. I have always been open about how I count."

@@ -1,11 +1,11 @@
 // The confiscated shovels, as the address holds them.
 import ./cast { Trade }
-import ./record { Shop, shop_count }
+import ./record { Shop, all_shops }
 
 // The shops that a list such as "baker,fishmonger" names, in street order.
 pub fn named_in(without: Str, street: [Trade]) -> List<Shop> {
   names = without.split(',').list()
-  List.filled_by(shop_count, shop => Shop(shop)).filter(shop => names.has(street[shop].name))
+  all_shops.filter(shop => names.has(street[shop].name))
 }
 
 pub fn address(seed: Int, street: [Trade], taken: [Shop]) -> Href {

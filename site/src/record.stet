@@ -5,6 +5,8 @@ pub const shop_count = 7
 // A shop is known by its place in the street, counting from the left.
 pub type Shop = Int where 0 <= it < shop_count
 
+pub const all_shops = List.filled_by(shop_count, shop => Shop(shop))
+
 // One shovelful, which is the top `size` feathers on a roof. The quilt is shaken in round 0, and
 // shovelfuls that share a later round are in the air together.
 pub data Throw { round: Int, from: Shop, to: Shop, size: Size } where from != to

@@ -4,7 +4,6 @@ import ./night { invent }
 const optician: Shop = 0
 const baker: Shop = 1
 const fishmonger: Shop = 5
-const everyone: List<Shop> = [0, 1, 2, 3, 4, 5, 6]
 
 fn first_case_without(taken: [Shop]) -> Retrial { retry(invent(1810).record, taken) }
 
@@ -52,7 +51,7 @@ test "case 1810 without the optician, who ends up with every feather" {
 }
 
 test "with every shovel taken, the snow lies where it fell" {
-  retrial = first_case_without(everyone)
+  retrial = first_case_without(record.all_shops)
   expect retrial.throws.is_empty() and (retrial.confiscated, retrial.shortfall) == (4047, 0)
   expect piles_in(retrial) == [52, 40, 36, 36, 39, 47, 36]
   expect ledgers_in(retrial) == piles_in(retrial)
@@ -95,7 +94,7 @@ test "a retrial matches a night that's played one feather at a time" (
 
 test "at midnight, which is round 20, the fishmonger isn't missed yet but the baker is" {
   real = invent(1810).record
-  choices: List<List<Shop>> = [[], [fishmonger], [baker, fishmonger], everyone]
+  choices: List<List<Shop>> = [[], [fishmonger], [baker, fishmonger], record.all_shops]
   totals = choices.map(taken => findings.running_totals(real.falls, retry(real, taken).throws, 52))
   expect totals.map(line => (line[0], line[20], line[52]))
     == [(286, 1146, 4333), (286, 1146, 2974), (286, 600, 1051), (286, 286, 286)]

@@ -1,5 +1,5 @@
 // Whether stopping the culprit would have done as much good as stopping anyone else.
-import ./record { Record, Shop, shop_count }
+import ./record { Record, Shop, all_shops, shop_count }
 import ./retrial { retried, retry, volume }
 
 pub data Ruling {
@@ -26,10 +26,9 @@ pub fn rule_on(record: Record, culprit: Shop) -> Ruling {
   // A ruling never calls the verdict unsafe and then names the culprit.
   claim not result.suspects.has(culprit)
 
-  shops = List.filled_by(shop_count, shop => Shop(shop))
-  savings = shops.map(shop => retry(record, [shop]).saved())
+  savings = all_shops.map(shop => retry(record, [shop]).saved())
   most = savings.max() else panic("a street has shops")
-  Ruling { savings, suspects: shops.filter(shop => savings[culprit] < savings[shop] == most) }
+  Ruling { savings, suspects: all_shops.filter(shop => savings[culprit] < savings[shop] == most) }
 }
 
 spec fn saved_alone(record: Record, shop: Shop) -> Int {

@@ -5,7 +5,7 @@ fn hearing(seed: Int, figure: Int) -> (Text, Set<Text>, Set<Text>) {
   case = invent(seed)
   ruling = rule_on(case.record, case.culprit)
   expect ruling.savings.max() == figure
-  savers = List.filled_by(7, shop => Shop(shop)).filter(shop => ruling.savings[shop] == figure)
+  savers = all_shops.filter(shop => ruling.savings[shop] == figure)
   (
     case.name(case.culprit),
     Set.of(savers.map(shop => case.name(shop))),

@@ -213,12 +213,13 @@ test "a reader keeps their place in every chapter, however the window changes" {
   }
 }
 
-test "a reader stays at the top, the feathers, the appendix or the end as the window changes" {
+test "a reader stays at the top, any later section or the end as the window changes" {
   set_time_limit(180s)
   tab = open_tab("/")
 
   // `edge` is 0 for a part whose top is at the window's top, and 1 for their bottoms.
-  for (part, edge) in [(".story", 0.0), (".tracer", 0.0), (".appendix", 0.0), ("footer", 1.0)] {
+  parts = [(".story", 0.0), (".tracer", 0.0), (".appeal", 0.0), (".appendix", 0.0), ("footer", 1.0)]
+  for (part, edge) in parts {
     tab.scroll_by(css("main"), 0.0, tab.bounding_box(css(part)).y)
     wait(100ms)
     for (width, height) in windows {

@@ -1,0 +1,57 @@
+.appeal {
+  display: grid;
+  grid-template:
+    "header sum" auto
+    "header street" auto
+    "shovels street" 1fr
+    / minmax(20rem, 29%) minmax(0, 1fr);
+  column-gap: 2rem;
+  max-width: 100rem;
+  margin: 5rem auto 0;
+  padding: 1.25rem var(--gutter);
+}
+
+header { grid-area: header; display: grid; gap: 0.6rem; align-content: start; margin-bottom: 0.75rem }
+h2 { font-size: 2rem; line-height: 1.1 }
+.grounds { color: var(--prose); font: 1.05rem / 1.4 var(--font-story) }
+
+.sum { grid-area: sum; container-type: inline-size; border-radius: 14px 14px 0 0; background: var(--zenith) }
+
+/* There's no gauge here to leave room for. */
+.sum :global(.tally) { padding-right: 0; padding-bottom: 0.3rem }
+
+.shovels { grid-area: shovels; display: block; min-width: 0; margin: 0; padding: 0; border: 0 }
+legend { margin-bottom: 0.4rem; padding: 0; color: var(--faint); font-size: 0.875rem; font-weight: 400 }
+.rack { display: grid; gap: 0.35rem }
+
+label {
+  display: flex;
+  gap: 0.5rem;
+  align-items: center;
+  min-height: 2.5rem;
+  margin: 0;
+  padding: 0.25rem 0.6rem;
+  border: 1px solid var(--rule);
+  border-radius: 10px;
+  line-height: 1.25;
+  cursor: pointer;
+}
+
+label:hover { background: #ffffff10 }
+label:has(:checked) { border-color: currentColor; background: color-mix(in srgb, currentColor 14%, transparent) }
+label:has(:checked) b { text-decoration: line-through }
+label span { display: flex; flex: 1; justify-content: space-between; align-items: baseline }
+input { flex: none; margin: 0 }
+small { color: var(--faint); font-size: 0.8rem }
+strong { color: white; font-variant-numeric: tabular-nums }
+
+/* In one column, the sum stays at the top of the screen while the shovels pass under it. */
+@media (width < 56rem), (height < 36rem) {
+  .appeal { display: block }
+  .sum { position: sticky; top: 0; z-index: 1 }
+  .shovels { margin-top: 0.6rem }
+  .rack { grid-template-columns: repeat(auto-fill, minmax(min(10.5rem, 48%), 1fr)) }
+  label { min-height: 2.75rem; font-size: 0.8rem }
+  label span { flex-direction: column }
+  input { scroll-margin: 9rem 0 1rem }
+}

@@ -1,0 +1,108 @@
+import test_tabs { BrowserTab, css, open_tab, wait }
+import ./reader { numbers, read_to, tally }
+
+with test_tabs
+
+const baker = "Confiscate the baker’s shovel"
+const fishmonger = "Confiscate the fishmonger’s shovel"
+
+// The retrial's sum, with its number of shovelfuls and its depth.
+fn sum_in(tab: BrowserTab) -> Text {
+  tab.texts(css(".appeal .tally dd")).join(" ").replace(" from one shake", " +")
+}
+
+fn taken_in(tab: BrowserTab) -> List<Text> { tab.texts(css(".shovels :checked + span b")) }
+
+test "at first no shovel is taken, and each says what it alone would save" {
+  tab = open_tab("/")
+  expect taken_in(tab).is_empty() and tab.is_visible("Pawnshop’s sign")
+  expect sum_in(tab) == "286 + 4,047 in 123 shovelfuls 4,333 or 9 ft"
+  alone = [1505, 1766, 1422, 1450, 1619, 1359, 1384]
+  expect numbers(tab, ".shovels strong") == alone
+  tab.click(baker)
+  expect numbers(tab, ".shovels strong") == alone
+}
+
+test "taking shovels changes the retrial and the address, and nothing else" {
+  set_time_limit(120s)
+  tab = open_tab("/")
+  tab.click(css(".lineup [aria-label^='Feather 7,']"))
+  real = tab.texts(css(".caption, .statement, .appendix"))
+  tab.click(fishmonger)
+  expect sum_in(tab) == "286 + 2,688 in 92 shovelfuls 2,974 or 6 ft 2 in"
+  tab.click(baker)
+  expect sum_in(tab) == "286 + 765 in 27 shovelfuls 1,051 or 2 ft 2 in"
+  expect tab.address() == "/?case=1810&without=baker,fishmonger"
+  expect tab.has_text(css(".statement h3"), "Feather 7 was")
+  expect tab.texts(css(".caption, .statement, .appendix")) == real
+  expect numbers(tab, ".balance strong")[0] == 4333
+
+  tab.click(fishmonger)
+  expect tab.address() == "/?case=1810&without=baker"
+  tab.click(baker)
+  expect tab.address() == "/?case=1810" and taken_in(tab).is_empty()
+}
+
+test "an address restores the choice, and the story still tells the real night" {
+  tab = open_tab("/?case=1810&without=fishmonger,tailor,baker,baker")
+  expect taken_in(tab) == ["Baker’s shovel", "Fishmonger’s shovel"]
+  expect sum_in(tab) == "286 + 765 in 27 shovelfuls 1,051 or 2 ft 2 in"
+  read_to(tab, "morning", 0.5)
+  expect tally(tab) == [286, 4047, 4333] and tab.is_visible("Feather 163 was counted forty times")
+  tab.click("Confiscate the pawnshop’s sign")
+  expect tab.address() == "/?case=1810&without=baker,pawnshop,fishmonger"
+}
+
+test "the keyboard takes and returns a shovel, and neither the reader nor the focus moves" {
+  set_time_limit(120s)
+  tab = open_tab("/")
+  tab.resize(each(1280, 375), 667)
+  tab.click("or skip to the feathers")
+  tab.focus(baker)
+  wait(1s)
+  place = tab.bounding_box(baker)
+  for is_taken in [true, false] {
+    tab.press("space")
+    wait(1s)
+    expect tab.is_checked(baker) == is_taken
+    expect tab.is_focused(baker) and tab.bounding_box(baker) == place
+  }
+
+  tab.press("tab")
+  expect tab.is_focused("Confiscate the barber’s shovel")
+}
+
+test "another case starts with none taken, and a choice adds no step for Back" {
+  set_time_limit(120s)
+  tab = open_tab("/?case=42&without=psychic")
+  tab.click("Open another case")
+  wait(1s)
+  expect taken_in(tab).is_empty() and not tab.address().contains("without")
+  tab.click(baker)
+  tab.click("Confiscate the barber’s shovel")
+  tab.reload()
+  expect taken_in(tab).size == 2
+  tab.back()
+  expect tab.address() == "/?case=42&without=psychic"
+  expect sum_in(tab) == "303 + 3,395 in 87 shovelfuls 3,698 or 7 ft 8 in"
+}
+
+test "a phone shows the total and all seven shovels together, either way up" {
+  set_time_limit(120s)
+  tab = open_tab("/")
+  for (width, height) in [(320, 568), (375, 667), (568, 320), (932, 430)] {
+    tab.resize(width, height)
+    wait(50ms)
+    rack = tab.bounding_box(css(".rack"))
+    tab.scroll_by(css("main"), 0.0, (rack.y + rack.height - F64(height)).ceil() + 2.0)
+    wait(100ms)
+    before = sum_in(tab)
+    tab.click("Confiscate the florist’s shovel")
+    total = tab.bounding_box(css(".appeal .tally"))
+    expect sum_in(tab) != before and total.y >= 0.0 and not tab.overflows_horizontally(css("html"))
+    for shovel in tab.bounding_boxes(css(".shovels label")) {
+      expect total.y + total.height <= shovel.y and shovel.y + shovel.height <= F64(height)
+      expect shovel.x + shovel.width <= F64(width)
+    }
+  }
+}
