@@ -51,7 +51,7 @@ strong { color: white; font-variant-numeric: tabular-nums }
   .sum { position: sticky; top: 0; z-index: 1 }
   .shovels { margin-top: 0.6rem }
   .rack { grid-template-columns: repeat(auto-fill, minmax(min(10.5rem, 48%), 1fr)) }
-  label { min-height: 2.75rem; font-size: 0.8rem }
+  label { gap: 0.4rem; min-height: 2.75rem; padding-inline: 0.45rem 0.2rem; font-size: 0.8rem }
   label span { flex-direction: column }
   input { scroll-margin: 9rem 0 1rem }
 }

@@ -1,5 +1,6 @@
 // The appeal, where the reader confiscates shovels and sees the same night without them.
 import router
+import ./aftermath { Aftermath }
 import ./choice
 import ./night { Night }
 import ./record { Shop, all_shops }
@@ -36,6 +37,7 @@ pub view Appeal(night: Night, without: Str) {
         shovelfuls={@rerun.throws.size}
       />
     </div>
+    <Aftermath night={night} taken={@taken} rerun={@rerun}/>
     <Shovels
       night={night}
       taken={@taken}

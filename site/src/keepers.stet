@@ -20,7 +20,7 @@ pub fn swing(shop: Shop, airborne: [Throw], flown: F64) -> F64 {
 }
 
 // The pawnshop's keeper has no shovel, since its sign does the throwing.
-pub view Keeper(shop: Shop, trade: Trade, lean: F64) {
+pub view Keeper(shop: Shop, trade: Trade, lean: F64, is_disarmed: Bool = false) {
   <g
     class="keeper neon-{shop}"
     transform="translate({shop_x(shop) - 43.0} {roof_y}) rotate({(12.0 * lean).to_fixed(1)})"
@@ -29,7 +29,7 @@ pub view Keeper(shop: Shop, trade: Trade, lean: F64) {
     <circle class="face" cy="-37" r="7"/>
     <path class="eyes" d="M0 -38 v1 M4 -38 v1"/>
     <path class="coat" d={hat(trade)}/>
-    if trade != :pawnshop {
+    if trade != :pawnshop and not is_disarmed {
       <path
         class="shovel"
         d="M-8 0 H18 V-4 H27 Q32 0 27 4 H18 V0"

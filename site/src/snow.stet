@@ -39,6 +39,14 @@ pub view Feathers(night: Night, cue: Cue, scene: Scene, flown: F64) {
   </g>
 }
 
+pub view LyingFeathers(books: Books) {
+  <g class="feathers">
+    for feather, perch in perches(books) key feather {
+      <path d={feather_outline} transform={flight.resting(feather, perch.place).transform()}/>
+    }
+  </g>
+}
+
 pub view Piles(books: Books, airborne: [Throw]) {
   live piles = books.piles_without(airborne)
 

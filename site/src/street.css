@@ -17,6 +17,12 @@ text { text-anchor: middle }
 .sign rect { fill: #0b0920; stroke: currentColor; stroke-width: 2.5 }
 .sign text { fill: color-mix(in srgb, currentColor 45%, white); font-size: 19px; font-weight: 700 }
 
+/* A confiscated sign leaves its outline, and the court pastes a notice over the window. */
+.gone { filter: none; opacity: 0.55 }
+.gone rect { fill: none; stroke-dasharray: 5 6 }
+.seal rect { fill: #f6ead0; stroke: currentColor; stroke-width: 3 }
+.seal text { fill: var(--night); font-size: 23px; font-weight: 700 }
+
 .lights { transition: opacity 0.4s }
 .unlit .lights { opacity: 0.25 }
 

@@ -43,6 +43,7 @@ pub view Shopfront(
   unit: Str,
   sign_tilt: F64 = 0.0,
   is_dark: Bool = false,
+  is_disarmed: Bool = false,
 ) {
   <g class="shop neon-{shop}" class.unlit={is_dark} transform="translate({shop_x(shop)} {roof_y})">
     <rect class="wall" x="-57" width="114" height="146"/>
@@ -56,11 +57,22 @@ pub view Shopfront(
         <circle class="knob" cx="30" cy="112" r="1.8"/>
         <g class="emblem" transform="translate(-39 81) scale(1.85)"><Icon name={emblem(trade)}/></g>
       </g>
-      <g class="sign" transform="rotate({sign_tilt.to_fixed(1)} 0 28)">
+      <g
+        class="sign"
+        class.gone={is_disarmed and trade == :pawnshop}
+        transform="rotate({sign_tilt.to_fixed(1)} 0 28)"
+      >
         <rect x="-53" y="12" width="106" height="32" rx={if shop % 2 == 0 { 6 } else { 16 }}/>
         <text y="35">{trade.sign}</text>
       </g>
     </g>
+    if is_disarmed {
+      <g class="seal" transform="translate(0 100) rotate(-7)">
+        <rect x="-53" y="-28" width="106" height="56" rx="4"/>
+        <text y="-4">"NO"</text>
+        <text y="20">{trade.tool().upper_ascii()}</text>
+      </g>
+    }
     <Figure figure={figure} unit={unit}/>
   </g>
 }

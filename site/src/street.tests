@@ -16,6 +16,7 @@ test "a phone says what the figures under the doors are, either way up" {
   wait(50ms)
   legends = [
     (".stage", "Feathers entered in each shop’s ledger"),
+    (".aftermath", "Feathers entered in each shop’s ledger"),
     (".trace", "Times that each shop counted this feather"),
   ]
   for (part, text) in legends {

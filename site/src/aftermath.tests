@@ -1,0 +1,53 @@
+import test_tabs { BrowserTab, css, open_tab, wait }
+import ./reader { numbers }
+
+with test_tabs
+
+// How many feathers are drawn above each shop.
+fn drawn(tab: BrowserTab) -> List<Int> {
+  feathers = tab.bounding_boxes(css(".aftermath .feathers path"))
+  tab.bounding_boxes(css(".aftermath .shop .wall"))
+    .map(wall => Int(feathers.count(box => wall.x < box.x < wall.x + wall.width)))
+}
+
+test "the street follows the choice, with its piles, ledgers and arcs" {
+  tab = open_tab("/")
+  expect tab.count(css(".aftermath .arc")) == 16 and tab.count(css(".seal")) == 0
+  tab.click("Confiscate the fishmonger’s shovel")
+  expect drawn(tab) == [0, 0, 95, 0, 0, 191, 0] and numbers(tab, ".aftermath .pile") == [95, 191]
+  expect numbers(tab, ".aftermath .figure") == [552, 606, 477, 513, 569, 191, 66, 2974]
+  expect tab.count(css(".aftermath .arc")) == 14 and tab.count(css(".aftermath .arc.neon-5")) == 0
+  expect tab.name_of(css(".aftermath > svg"))
+    .contains("The fishmonger has no shovel, 191 on the roof and 191 in the ledger.")
+}
+
+test "the street shows who has no shovel, and the pawnshop loses its sign" {
+  tab = open_tab("/?case=1810&without=baker,pawnshop")
+  expect tab.texts(css(".neon-1 .seal text, .neon-4 .seal text")) == ["NO", "SHOVEL", "NO", "SIGN"]
+  expect tab.count(css(".seal")) == 2 and tab.texts(css(".gone")) == ["PAWN"]
+  expect tab.count(css(".aftermath .shovel")) == 5 and tab.count(css(".stage .shovel")) == 6
+  expect tab.count(css(".aftermath .neon-1 .shovel")) == 0
+}
+
+test "with all seven taken there are no arcs, and each ledger is its pile" {
+  tab = open_tab("/?without=optician,baker,barber,bookseller,pawnshop,fishmonger,florist")
+  fell: List<Int> = [52, 40, 36, 36, 39, 47, 36]
+  expect drawn(tab) == fell and numbers(tab, ".aftermath .pile") == fell
+  expect numbers(tab, ".aftermath .figure") == fell + [286]
+  expect tab.count(css(".aftermath .arc")) == 0 and tab.count(css(".seal")) == 7
+  expect tab.texts(css(".appeal .tally dd"))[2..] == ["0", "in 0 shovelfuls", "286", "or 7 in"]
+}
+
+test "a pile of every feather fits in the picture, with its figure" {
+  set_time_limit(120s)
+  tab = open_tab("/?case=1810&without=optician")
+  expect drawn(tab) == [286, 0, 0, 0, 0, 0, 0] and numbers(tab, ".aftermath .pile") == [286]
+  for (width, height) in [(1280, 800), (320, 568), (375, 667), (844, 390)] {
+    tab.resize(width, height)
+    wait(50ms)
+    frame = tab.bounding_box(css(".aftermath"))
+    for box in tab.bounding_boxes(css(".aftermath :is(.pile, .arc)")) {
+      expect frame.x < box.x and box.x + box.width < frame.x + frame.width and frame.y < box.y
+    }
+  }
+}
