@@ -4,6 +4,8 @@
     "header sum" auto
     "header street" auto
     "shovels street" 1fr
+    "savings chart" auto
+    "ruling ruling" auto
     / minmax(20rem, 29%) minmax(0, 1fr);
   column-gap: 2rem;
   max-width: 100rem;
@@ -13,7 +15,7 @@
 
 header { grid-area: header; display: grid; gap: 0.6rem; align-content: start; margin-bottom: 0.75rem }
 h2 { font-size: 2rem; line-height: 1.1 }
-.grounds { color: var(--prose); font: 1.05rem / 1.4 var(--font-story) }
+.grounds, .savings { color: var(--prose); font: 1.05rem / 1.4 var(--font-story) }
 
 .sum { grid-area: sum; container-type: inline-size; border-radius: 14px 14px 0 0; background: var(--zenith) }
 
@@ -44,6 +46,32 @@ label span { display: flex; flex: 1; justify-content: space-between; align-items
 input { flex: none; margin: 0 }
 small { color: var(--faint); font-size: 0.8rem }
 strong { color: white; font-variant-numeric: tabular-nums }
+
+.savings { grid-area: savings; max-width: 30rem; margin-top: 1rem }
+dl { margin: 0 0 1rem }
+dl div { display: flex; justify-content: space-between; align-items: baseline; padding: 0.2rem 0 }
+dt { color: inherit; font: inherit }
+
+/* A figure's room is fixed, so that a choice never rewraps a line and moves the page. */
+dd { flex: 0 0 4rem; margin: 0; color: white; font: 700 1.05rem var(--font-sans); text-align: right; white-space: nowrap }
+.addend dd::before { content: "+ "; color: var(--faint); font-weight: 300 }
+.saved { border-top: 1px solid var(--faint) }
+.saved :is(dt, dd) { color: var(--official); font-weight: 700 }
+
+.ruling {
+  grid-area: ruling;
+  display: grid;
+  gap: 0.65rem;
+  max-width: 46rem;
+  margin: 2rem auto 0;
+  padding: 1.4rem 1.5rem;
+  border: 1px solid var(--rule);
+  border-radius: 14px;
+  background: #0c0922;
+}
+
+h3 { font-size: 1.6rem; line-height: 1.15 }
+.reasons { color: var(--prose); font: 1.15rem / 1.5 var(--font-story) }
 
 /* In one column, the sum stays at the top of the screen while the shovels pass under it. */
 @media (width < 56rem), (height < 36rem) {

@@ -2,18 +2,21 @@
 import router
 import ./aftermath { Aftermath }
 import ./choice
+import ./judgment { pronounce }
 import ./night { Night }
 import ./record { Shop, all_shops }
-import ./retrial { retry }
+import ./retrial { Retrial, retry }
 import ./ruling { rule_on }
+import ./story { Highlighted }
 import ./tally { Tally }
-import ./words { capitalized }
+import ./words { capitalized, times }
 
 // `without` comes from the address, which is the only place that the choice is kept.
 pub view Appeal(night: Night, without: Str) {
   live taken = choice.named_in(without, night.street)
   live rerun = retry(night.record, @taken)
-  live judgment = rule_on(night.record, night.culprit)
+  live decision = rule_on(night.record, night.culprit)
+  live wording = pronounce(night, @decision)
 
   fn take_or_return(shop: Shop) {
     next = if @taken.has(shop) { @taken.filter(other => other != shop) } else { @taken + [shop] }
@@ -41,10 +44,44 @@ pub view Appeal(night: Night, without: Str) {
     <Shovels
       night={night}
       taken={@taken}
-      savings={@judgment.savings}
+      savings={@decision.savings}
       on.pick={take_or_return(value)}
     />
+    <Savings night={night} rerun={@rerun}/>
+    <div class="ruling">
+      <p class="kicker">"The ruling"</p>
+      <h3>{@wording.title}</h3>
+      <p class="reasons"><Highlighted night={night} text={@wording.body}/></p>
+    </div>
   </section>
+}
+
+view Savings(night: Night, rerun: Retrial) {
+  live before = night.morning.trails[night.star].size
+  live after = rerun.morning.trails[night.star].size
+
+  <div class="savings">
+    <dl>
+      <div>
+        <dt>"What the confiscated shovels really threw"</dt>
+        <dd>{rerun.confiscated.with_commas()}</dd>
+      </div>
+      <div class="addend">
+        <dt>"What the others ran short of"</dt>
+        <dd>{rerun.shortfall.with_commas()}</dd>
+      </div>
+      <div class="saved">
+        <dt>"Entries saved"</dt>
+        <dd>{rerun.saved().with_commas()}</dd>
+      </div>
+    </dl>
+    <p>"Feather {night.star + 1} was counted {times(@before)}."</p>
+    <p>
+      "It is {if @after == @before { "still" } else { "now" }} counted "
+      <strong>{times(@after)}</strong>
+      if @after > @before { ". It wants a lawyer." } else { "." }
+    </p>
+  </div>
 }
 
 view Shovels(night: Night, taken: [Shop], savings: [Int], on.pick: Shop) {

@@ -11,12 +11,15 @@ fn sum_in(tab: BrowserTab) -> Text {
   tab.texts(css(".appeal .tally dd")).join(" ").replace(" from one shake", " +")
 }
 
+fn savings_in(tab: BrowserTab) -> List<Int> { numbers(tab, ".savings dd") }
+fn star_in(tab: BrowserTab) -> Text { tab.texts(css(".savings p")).join(" ") }
 fn taken_in(tab: BrowserTab) -> List<Text> { tab.texts(css(".shovels :checked + span b")) }
 
 test "at first no shovel is taken, and each says what it alone would save" {
   tab = open_tab("/")
   expect taken_in(tab).is_empty() and tab.is_visible("Pawnshop’s sign")
   expect sum_in(tab) == "286 + 4,047 in 123 shovelfuls 4,333 or 9 ft"
+  expect savings_in(tab) == [0, 0, 0]
   alone = [1505, 1766, 1422, 1450, 1619, 1359, 1384]
   expect numbers(tab, ".shovels strong") == alone
   tab.click(baker)
@@ -27,14 +30,18 @@ test "taking shovels changes the retrial and the address, and nothing else" {
   set_time_limit(120s)
   tab = open_tab("/")
   tab.click(css(".lineup [aria-label^='Feather 7,']"))
-  real = tab.texts(css(".caption, .statement, .appendix"))
+  real = tab.texts(css(".caption, .statement, .ruling, .appendix"))
   tab.click(fishmonger)
   expect sum_in(tab) == "286 + 2,688 in 92 shovelfuls 2,974 or 6 ft 2 in"
+  expect savings_in(tab) == [673, 686, 1359]
+  expect star_in(tab) == "Feather 163 was counted forty times. It is still counted forty times."
   tab.click(baker)
+  expect savings_in(tab) == [1288, 1994, 3282]
+  expect star_in(tab) == "Feather 163 was counted forty times. It is now counted once."
   expect sum_in(tab) == "286 + 765 in 27 shovelfuls 1,051 or 2 ft 2 in"
   expect tab.address() == "/?case=1810&without=baker,fishmonger"
   expect tab.has_text(css(".statement h3"), "Feather 7 was")
-  expect tab.texts(css(".caption, .statement, .appendix")) == real
+  expect tab.texts(css(".caption, .statement, .ruling, .appendix")) == real
   expect numbers(tab, ".balance strong")[0] == 4333
 
   tab.click(fishmonger)
@@ -51,6 +58,16 @@ test "an address restores the choice, and the story still tells the real night" 
   expect tally(tab) == [286, 4047, 4333] and tab.is_visible("Feather 163 was counted forty times")
   tab.click("Confiscate the pawnshop’s sign")
   expect tab.address() == "/?case=1810&without=baker,pawnshop,fishmonger"
+}
+
+test "with all seven taken, the whole saving is what they threw" {
+  tab = open_tab("/?without=optician,baker,barber,bookseller,pawnshop,fishmonger,florist")
+  expect savings_in(tab) == [4047, 0, 4047]
+}
+
+test "a feather can be counted more often though the total falls" {
+  expect star_in(open_tab("/?case=42&without=psychic"))
+    == "Feather 161 was counted forty times. It is now counted 42 times. It wants a lawyer."
 }
 
 test "the keyboard takes and returns a shovel, and neither the reader nor the focus moves" {

@@ -33,8 +33,8 @@ pub fn caption(night: Night, chapter: Chapter) -> Caption {
   }
 }
 
-fn figure(number: Int) -> Text { "*{number.with_commas()}*" }
-fn named(night: Night, shop: Shop) -> Text { "the *{night.street[shop].name}*" }
+pub fn figure(number: Int) -> Text { "*{number.with_commas()}*" }
+pub fn named(night: Night, shop: Shop) -> Text { "the *{night.street[shop].name}*" }
 
 fn reported_depth(night: Night) -> Text {
   "{spelled(night.morning.official_total() / feathers_per_foot)} feet"

@@ -94,7 +94,7 @@ view Card(night: Night, chapter: Chapter) {
 }
 
 // A highlight that names a shop takes that shop's colour.
-view Highlighted(night: Night, text: Str) {
+pub view Highlighted(night: Night, text: Str) {
   for at, piece in text.split('*').list() key at {
     if at % 2 == 0 {
       "{piece}"

@@ -1,0 +1,28 @@
+import test_tabs { css, open_tab }
+
+with test_tabs
+
+fn ruling_in(seed: Int) -> List<Text> {
+  open_tab("/?case={seed}").texts(css(".ruling h3, .ruling .reasons"))
+}
+
+test "an unsafe verdict gives the culprit's figure, and the shop that saves the most" {
+  expect ruling_in(1810) == [
+    "The verdict is unsafe",
+    "Taking the fishmonger’s shovel alone saves 1,359 entries, and leaves the town under 6 ft 2 in. "
+      + "But the baker’s shovel saves 1,766, which is the most. The court regrets any inconvenience. "
+      + "The pitch doesn’t come off.",
+  ]
+}
+
+test "a tie with the culprit upholds the verdict" {
+  words = ruling_in(292)
+  expect words[0] == "The verdict is upheld"
+  expect words[1].starts_with("Taking the fishmonger’s shovel alone saves 1,830 entries")
+}
+
+test "a tie above the culprit names both shops" {
+  words = ruling_in(591)
+  expect words[0] == "The verdict is unsafe" and words[1].starts_with("Taking the locksmith’s")
+  expect words[1].contains("But the barber’s shovel and the pawnshop’s sign each save 1,945, which")
+}
