@@ -39,7 +39,7 @@ test "the page fits a phone, with the opening below the stage" {
   tab.resize(360, 740)
   expect not tab.overflows_horizontally(css("html"))
   for box in tab.bounding_boxes(
-    css(".tally > div, .caption, .trace, .lineup, .appendix tbody tr")
+    css(".tally > div, .caption, .trace, .lineup, .appeal > *, .timeline text, .appendix tbody tr")
   ) {
     expect box.x >= 0.0 and box.x + box.width <= 360.0
   }

@@ -9,6 +9,7 @@ import ./retrial { Retrial, retry }
 import ./ruling { rule_on }
 import ./story { Highlighted }
 import ./tally { Tally }
+import ./timeline { Timeline }
 import ./words { capitalized, times }
 
 // `without` comes from the address, which is the only place that the choice is kept.
@@ -48,6 +49,7 @@ pub view Appeal(night: Night, without: Str) {
       on.pick={take_or_return(value)}
     />
     <Savings night={night} rerun={@rerun}/>
+    <Timeline night={night} retried={@rerun.throws}/>
     <div class="ruling">
       <p class="kicker">"The ruling"</p>
       <h3>{@wording.title}</h3>

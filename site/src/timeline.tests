@@ -1,0 +1,60 @@
+import test_tabs { BoundingBox, BrowserTab, css, open_tab, wait }
+
+with test_tabs
+
+fn line_in(tab: BrowserTab, name: Str) -> List<Text> {
+  written = tab.attribute(css("polyline.{name}"), "points") else ""
+  written.split(' ').list().map(point => Text(point))
+}
+
+test "the chart has both nights, from the shake to the real night's last shovelful" {
+  tab = open_tab("/")
+  real = line_in(tab, "real-night")
+  expect real.size == 53 and [real[0], real[20], real[52]] == ["0,286", "20,1146", "52,4333"]
+  expect line_in(tab, "retrial") == real
+  expect tab.texts(css(".hour")) == ["9:00 pm", "12:00 am", "3:00 am"]
+
+  tab.click("Confiscate the fishmonger’s shovel")
+  expect line_in(tab, "retrial")[20] == "20,1146" and line_in(tab, "retrial")[52] == "52,2974"
+  tab.click("Confiscate the baker’s shovel")
+  expect line_in(tab, "retrial")[20] == "20,600" and line_in(tab, "real-night") == real
+  expect tab.texts(css("figcaption span")) == [
+    "The real night: 1,146 at midnight, 4,333 at 4:48 am",
+    "The retrial: 600 at midnight, 1,051 at 4:48 am",
+    "The 286 real feathers",
+  ]
+}
+
+test "with all seven taken the line is level, and each line is where the scales say" {
+  tab = open_tab("/?without=optician,baker,barber,bookseller,pawnshop,fishmonger,florist")
+  expect line_in(tab, "retrial") == List.filled_by(53, round => "{round},286")
+
+  axes = tab.bounding_box(css(".axes"))
+  marks = [("polyline.real-night", 4333.0), ("rect.fallen", 286.0)]
+  for (mark, total) in marks {
+    box = tab.bounding_box(css(mark))
+    expect (box.y - axes.y - axes.height * (1.0 - total / 5000.0)).abs() < 0.5
+    expect (box.width - axes.width).abs() < 0.5
+  }
+
+  expect tab.attribute(css(".level", text: "4,000"), "y") == "20.00%"
+  expect tab.attribute(css(".hour", text: "12:00 am"), "x") == "38.46%"
+}
+
+fn fixtures_in(tab: BrowserTab) -> List<BoundingBox> {
+  tab.bounding_boxes(css(".shovels label, .axes text, polyline.real-night, .ruling"))
+}
+
+test "no choice moves the scales, the shovels or the ruling" {
+  set_time_limit(120s)
+  tab = open_tab("/")
+  tab.resize(each(1280, 320), 800)
+  wait(50ms)
+  tab.scroll_by(css("main"), 0.0, tab.bounding_box(css(".shovels")).y - 300.0)
+  wait(100ms)
+  before = fixtures_in(tab)
+  for shop in 0..7 {
+    tab.click(css(".shovels .neon-{shop}"))
+    expect fixtures_in(tab) == before and tab.count(css(".shovels :checked")) == shop + 1
+  }
+}
