@@ -72,6 +72,7 @@ dd { flex: 0 0 4rem; margin: 0; color: white; font: 700 1.05rem var(--font-sans)
 
 h3 { font-size: 1.6rem; line-height: 1.15 }
 .reasons { color: var(--prose); font: 1.15rem / 1.5 var(--font-story) }
+.reasons :global(strong) { white-space: nowrap }
 
 /* In one column, the sum stays at the top of the screen while the shovels pass under it. */
 @media (width < 56rem), (height < 36rem) {

@@ -80,8 +80,7 @@ view Savings(night: Night, rerun: Retrial) {
     <p>"Feather {night.star + 1} was counted {times(@before)}."</p>
     <p>
       "It is {if @after == @before { "still" } else { "now" }} counted "
-      <strong>{times(@after)}</strong>
-      if @after > @before { ". It wants a lawyer." } else { "." }
+      <strong>{times(@after)}</strong>"."
     </p>
   </div>
 }

@@ -67,7 +67,7 @@ test "with all seven taken, the whole saving is what they threw" {
 
 test "a feather can be counted more often though the total falls" {
   expect star_in(open_tab("/?case=42&without=psychic"))
-    == "Feather 161 was counted forty times. It is now counted 42 times. It wants a lawyer."
+    == "Feather 161 was counted forty times. It is now counted 42 times."
 }
 
 test "the keyboard takes and returns a shovel, and neither the reader nor the focus moves" {

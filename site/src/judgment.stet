@@ -8,7 +8,7 @@ import ./ruling { Ruling }
 pub fn pronounce(night: Night, ruling: Ruling) -> Caption {
   saved = ruling.savings[night.culprit]
   culprits = "Taking {exhibit(night, night.culprit)} alone saves {figure(saved)} entries, and "
-    + "leaves the town under *{depth(night.morning.official_total() - saved)}*."
+    + "leaves *{depth(night.morning.official_total() - saved)}* on the gauge."
   if ruling.is_upheld() {
     return Caption {
       title: "The verdict is upheld",

@@ -9,7 +9,7 @@ fn ruling_in(seed: Int) -> List<Text> {
 test "an unsafe verdict gives the culprit's figure, and the shop that saves the most" {
   expect ruling_in(1810) == [
     "The verdict is unsafe",
-    "Taking the fishmonger’s shovel alone saves 1,359 entries, and leaves the town under 6 ft 2 in. "
+    "Taking the fishmonger’s shovel alone saves 1,359 entries, and leaves 6 ft 2 in on the gauge. "
       + "But the baker’s shovel saves 1,766, which is the most. The court regrets any inconvenience. "
       + "The pitch doesn’t come off.",
   ]
