@@ -40,8 +40,13 @@ test "with all seven taken there are no arcs, and each ledger is its pile" {
 
 test "a pile of every feather fits in the picture, with its figure" {
   set_time_limit(120s)
-  tab = open_tab("/?case=1810&without=optician")
-  expect drawn(tab) == [286, 0, 0, 0, 0, 0, 0] and numbers(tab, ".aftermath .pile") == [286]
+
+  // Case 6559 has as many feathers as a night can.
+  (seed, trade, feathers) = each((1810, "optician", 286), (6559, "psychic", 350))
+  tab = open_tab("/?case={seed}&without={trade}")
+  roof = night.invent(seed).street.find_where(other => other.name == trade) else panic("not there")
+  expect drawn(tab) == List.filled_by(7, shop => if shop == roof { feathers } else { 0 })
+  expect numbers(tab, ".aftermath .pile") == [feathers]
   for (width, height) in [(1280, 800), (320, 568), (375, 667), (844, 390)] {
     tab.resize(width, height)
     wait(50ms)

@@ -55,6 +55,7 @@ fn points(totals: [Int]) -> Text {
   List.filled_by(totals.size, round => "{round},{totals[round]}").join(" ")
 }
 
+// Every night runs past midnight, since its brawl only begins after that.
 fn summary(totals: [Int]) -> Text {
   end = totals.size - 1
   "{totals[rounds_per_mark].with_commas()} at midnight, {totals[end].with_commas()} at {clock_time(end)}"

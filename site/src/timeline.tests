@@ -58,3 +58,12 @@ test "no choice moves the scales, the shovels or the ruling" {
     expect fixtures_in(tab) == before and tab.count(css(".shovels :checked")) == shop + 1
   }
 }
+
+test "the hours of the longest night on file stay apart on a small phone" {
+  tab = open_tab("/?case=38280")
+  tab.resize(320, 568)
+  expect tab.texts(css(".hour")) == ["9:00 pm", "12:00 am", "3:00 am", "6:00 am"]
+  hours = tab.bounding_boxes(css(".hour"))
+  for at in 1..hours.size { expect not hours[at].overlaps(hours[at - 1]) }
+  expect not tab.overflows_horizontally(css("figcaption span"))
+}
