@@ -55,7 +55,8 @@ books, is only tested.
 
 **A seed invents the street and its feuds.**
 - Proved: From 260 to 350 feathers fall, and the official total is at least nine feet and less than
-  ten. The rounds come in order, and no shop is in two of one round's shovelfuls.
+  ten. The rounds come in order, and no shop is in two of one round's shovelfuls. No shovelful is
+  empty, or has more than its roof holds.
 - Checked on every call: One feather was counted forty times, and every other fewer. The first three
   shovelfuls go from the baker to the barber, the pawnshop and the baker, and none is smaller than
   the last. Those are proved of each night that's returned, but only because a seed draws nights
@@ -65,15 +66,20 @@ books, is only tested.
   the brawl, the shops throw just as the captions' feuds say.
 
 **A retrial replays the same record, without the confiscated shovels.**
-- A shop without a shovel throws nothing. Every other shovelful keeps its time, target and size, or
-  is all that its roof holds if that's less. From a bare roof there's none.
-- Taking one more shovel never raises the official total, at any time of the night.
-- A retrial has all the real feathers and no others. Its total is those plus its shovelfuls, and its
-  two savings add up to its difference from the real night.
-- With no shovel taken, it's the real night, which the story, the feathers and the appendix always tell.
+- Proved: A shop without a shovel throws nothing. Every other shovelful keeps its time, target and
+  size, or is all that its roof holds if that's less. From a bare roof there's none. The piles,
+  ledgers and trails are just what those shovelfuls make them.
+- Proved: Taking more shovels never raises the official total, after any round of the night.
+- Proved: A retrial has all the real feathers and no others. Its total is those plus its shovelfuls.
+  Its first saving is what the confiscated shovels really threw, and its second, which is never
+  negative, is the rest of its difference from the real night. With none taken, it's the real night.
+- Only tested: The appeal's street, sum, savings and chart show those figures, and the chart's scales
+  stay put. The address holds the choice. The story, the feathers and the appendix tell the real night.
 
 **The verdict is upheld if no shovel alone saves more than the culprit's.**
-- Otherwise it's unsafe, and the ruling names every shop that saves the most.
+- Proved: That rule, and that each shovel's figure is what a retrial without it alone saves. An unsafe
+  verdict lists every shop that saves the most, once each, and no other.
+- Only tested: The ruling's words, and the figures beside the shovels.
 
 ## Decisions
 
@@ -101,17 +107,22 @@ books, is only tested.
 - The address names the confiscated shovels in street order. It's read in any order, ignoring repeats
   and names that aren't in the street. A change of choice adds no step for Back, and leaves the
   reader, the focus and the picked feather alone. Another case starts with none taken.
+- The appeal's chart runs from the shake to the real night's last shovelful, and from 0 to 5,000. It
+  joins the totals after each round with straight lines.
+- On a phone, the retrial's sum stays at the top of the screen while the reader is in the appeal.
 - A case number that can't be read gives case 1810.
 - With reduced motion, the drizzle stops and a picked feather doesn't play by itself.
 
 ## The code, in site/src
 
-- **The night:** `record`, `books`, `findings`, `cast`, `feuds` and `night`.
-- **The telling:** `script`, `captions`, `diary`, `depth`, `words`, `layout` and `flight`. Like the
-  files above, these have no vars or views.
+- **The night:** `record`, `books`, `findings`, `cast`, `feuds` and `night`. The appeal's rules are
+  in `retrial` and `ruling`.
+- **The telling:** `script`, `captions`, `diary`, `judgment`, `choice`, `depth`, `words`, `layout`
+  and `flight`. Like the files above, these have no vars or views.
 - **The views:** `story` follows the scroll, `bookmark` keeps the reader's place, and `stage` draws
-  the story's parts. Then come `tracer` and `appendix`.
+  the story's parts. Then come `tracer`, `appeal` with its `aftermath` and `timeline`, and `appendix`.
 
 It uses Stet's look, icons, tooltips and extra/data_table. It leaves widgets/combobox, since a
-reader picks a feather by sight and has no name to type, and extra/zoomable, since dragging the
-picture has to scroll the story.
+reader picks a feather by sight and has no name to type, and its MultiSelect would hide the shovels
+and their figures in a list. It leaves extra/zoomable, since dragging the picture has to scroll the
+story. The appeal's chart is drawn by hand, since this copy of Stet has no part for charts.
