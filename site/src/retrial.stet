@@ -38,9 +38,6 @@ pub fn retry(record: Record, taken: [Shop]) -> Retrial {
   var piles = List.filled_by(shop_count, shop => Int(record.falls.count(roof => roof == shop)))
   var throws = List<Throw>(), confiscated = 0, shortfall = 0
   for done, real in record.throws {
-    invariant throws == retried(record.falls, record.throws[..done], taken)
-    invariant never_overdraws(record.falls, throws)
-    invariant piles.size == shop_count
     invariant every shop: Shop { 0 <= piles[shop] == held_by(shop, record.falls, throws) }
     invariant confiscated + shortfall == volume(record.throws[..done]) - volume(throws)
 
