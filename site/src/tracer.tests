@@ -50,7 +50,7 @@ test "another feather can be picked in the middle of a replay" {
   tab.type(slider, "39")
   tab.click("Play")
   tab.click("Surprise me")
-  expect not tab.is_visible("Feather 163 was counted forty times") and tab.value(slider) == "1"
+  expect not tab.has_text(css(".statement h3"), "Feather 163 ") and tab.value(slider) == "1"
   tab.click("The one counted forty times")
   wait(1s)
   expect tab.is_visible("Feather 163 was counted forty times") and tab.value(slider) == "2"
