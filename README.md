@@ -88,6 +88,11 @@ books, is only tested.
 - A shovelful is 35 to 80 percent of a pile. So "the lot" that the pawnshop's sign tips back is all
   that the baker and the barber sent, and usually some of its own, but not its whole roof.
 - The owner has settled both of those, and no case's night may change again.
+- Each figure of the sum has its depth under it, and each of the appeal's savings has its depth
+  beside it. Every depth is its own count rounded down, so two parts can be an inch short of their
+  total. That's why only the counts have a "+" and an "=".
+- The depth under the story's official total is the one on the gauge, until the audit takes the
+  gauge apart. From then on the gauge reads what's left in it, and the total keeps its own depth.
 - A recount is blamed on the shop that threw the feather, and not on the one that wrote it down.
 - A shovelful is counted when it lands. A caption gives the figures for the end of its chapter.
 - A pile's figure drops by a whole shovelful as the throw begins, though the feathers lift off over
@@ -108,8 +113,12 @@ books, is only tested.
   and names that aren't in the street. A change of choice adds no step for Back, and leaves the
   reader, the focus and the picked feather alone. Another case starts with none taken.
 - The appeal's chart runs from the shake to the real night's last shovelful, and from 0 to 5,000. It
-  joins the totals after each round with straight lines.
+  joins the totals after each round with straight lines. A line across it at 4,320, labelled "9 ft",
+  shows where the emergency was declared.
 - On a phone, the retrial's sum stays at the top of the screen while the reader is in the appeal.
+  All seven shovels fit below it, and they only pass under it as they're scrolled off the screen.
+- On a phone 320 wide, or one on its side, no depth wraps or touches another figure, and the story's
+  sum is clear of Mother Holle and the gauge's badge.
 - A case number that can't be read gives case 1810.
 - With reduced motion, the drizzle stops and a picked feather doesn't play by itself.
 
