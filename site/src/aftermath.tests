@@ -35,7 +35,8 @@ test "with all seven taken there are no arcs, and each ledger is its pile" {
   expect drawn(tab) == fell and numbers(tab, ".aftermath .pile") == fell
   expect numbers(tab, ".aftermath .figure") == fell + [286]
   expect tab.count(css(".aftermath .arc")) == 0 and tab.count(css(".seal")) == 7
-  expect tab.texts(css(".appeal .tally dd"))[2..] == ["0", "in 0 shovelfuls", "286", "or 7 in"]
+  expect tab.texts(css(".appeal .tally dd"))
+    == ["286", "7 in", "from one shake", "0", "0 in", "in 0 shovelfuls", "286", "7 in"]
 }
 
 test "a pile of every feather fits in the picture, with its figure" {

@@ -6,9 +6,9 @@ with test_tabs
 const baker = "Confiscate the baker’s shovel"
 const fishmonger = "Confiscate the fishmonger’s shovel"
 
-// The retrial's sum, with its number of shovelfuls and its depth.
+// The retrial's sum, with its number of shovelfuls and its depths.
 fn sum_in(tab: BrowserTab) -> Text {
-  tab.texts(css(".appeal .tally dd")).join(" ").replace(" from one shake", " +")
+  tab.texts(css(".appeal .tally dd")).join(", ").replace(", from one shake,", " +")
 }
 
 fn savings_in(tab: BrowserTab) -> List<Int> { numbers(tab, ".savings dd") }
@@ -18,7 +18,7 @@ fn taken_in(tab: BrowserTab) -> List<Text> { tab.texts(css(".shovels :checked + 
 test "at first no shovel is taken, and each says what it alone would save" {
   tab = open_tab("/")
   expect taken_in(tab).is_empty() and tab.is_visible("Pawnshop’s sign")
-  expect sum_in(tab) == "286 + 4,047 in 123 shovelfuls 4,333 or 9 ft"
+  expect sum_in(tab) == "286, 7 in + 4,047, 8 ft 5 in, in 123 shovelfuls, 4,333, 9 ft"
   expect savings_in(tab) == [0, 0, 0]
   alone = [1505, 1766, 1422, 1450, 1619, 1359, 1384]
   expect numbers(tab, ".shovels strong") == alone
@@ -32,13 +32,13 @@ test "taking shovels changes the retrial and the address, and nothing else" {
   tab.click(css(".lineup [aria-label^='Feather 7,']"))
   real = tab.texts(css(".caption, .statement, .ruling, .appendix"))
   tab.click(fishmonger)
-  expect sum_in(tab) == "286 + 2,688 in 92 shovelfuls 2,974 or 6 ft 2 in"
+  expect sum_in(tab) == "286, 7 in + 2,688, 5 ft 7 in, in 92 shovelfuls, 2,974, 6 ft 2 in"
   expect savings_in(tab) == [673, 686, 1359]
   expect star_in(tab) == "Feather 163 was counted forty times. It is still counted forty times."
   tab.click(baker)
   expect savings_in(tab) == [1288, 1994, 3282]
   expect star_in(tab) == "Feather 163 was counted forty times. It is now counted once."
-  expect sum_in(tab) == "286 + 765 in 27 shovelfuls 1,051 or 2 ft 2 in"
+  expect sum_in(tab) == "286, 7 in + 765, 1 ft 7 in, in 27 shovelfuls, 1,051, 2 ft 2 in"
   expect tab.address() == "/?case=1810&without=baker,fishmonger"
   expect tab.has_text(css(".statement h3"), "Feather 7 was")
   expect tab.texts(css(".caption, .statement, .ruling, .appendix")) == real
@@ -53,7 +53,7 @@ test "taking shovels changes the retrial and the address, and nothing else" {
 test "an address restores the choice, and the story still tells the real night" {
   tab = open_tab("/?case=1810&without=fishmonger,tailor,baker,baker")
   expect taken_in(tab) == ["Baker’s shovel", "Fishmonger’s shovel"]
-  expect sum_in(tab) == "286 + 765 in 27 shovelfuls 1,051 or 2 ft 2 in"
+  expect sum_in(tab) == "286, 7 in + 765, 1 ft 7 in, in 27 shovelfuls, 1,051, 2 ft 2 in"
   read_to(tab, "morning", 0.5)
   expect tally(tab) == [286, 4047, 4333] and tab.is_visible("Feather 163 was counted forty times")
   tab.click("Confiscate the pawnshop’s sign")
@@ -101,7 +101,7 @@ test "another case starts with none taken, and a choice adds no step for Back" {
   expect taken_in(tab).size == 2
   tab.back()
   expect tab.address() == "/?case=42&without=psychic"
-  expect sum_in(tab) == "303 + 3,395 in 87 shovelfuls 3,698 or 7 ft 8 in"
+  expect sum_in(tab) == "303, 7 in + 3,395, 7 ft, in 87 shovelfuls, 3,698, 7 ft 8 in"
 }
 
 test "a phone shows the total and all seven shovels together, either way up" {

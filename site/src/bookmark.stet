@@ -35,11 +35,11 @@ pub fn Bookmark.keep_place(edit self) {
 // The scroll distances of the page's top, the chapters' edges, the later sections, and its end.
 fn landmarks() -> List<F64> {
   whole = box_of("main")
-  end = whole.height - F64(Window.size().1)
   chapters = Chapter.all[1..].map(chapter => box_of("#chapter-{chapter.name}"))
   edges = [chapters[0].y] + chapters.map(box => box.y + box.height)
 
   // The page scrolls by whole pixels, and a stray half would grow with the section that it's in.
+  end = (whole.height - F64(Window.size().1)).round()
   sections =
     [".tracer", ".appeal", ".appendix"].map(part => min((box_of(part).y - whole.y).round(), end))
   [0.0] + edges.map(edge => edge - whole.y - reading_line()) + sections + [end]

@@ -1,15 +1,25 @@
 .stage {
+  --stage-height: 100vh;
   position: sticky;
   top: 0;
   display: grid;
   grid-template: auto minmax(0, 1fr) / minmax(0, 1fr);
-  height: 100vh;
+  height: var(--stage-height);
   padding: 0 0.5rem 0 var(--captions-width);
   overflow: clip;
   background: var(--sky);
 }
 
-.totals { position: relative; z-index: 1; container-type: inline-size }
+/* The sum is no wider than the picture, which keeps it clear of the gauge and its badge. At this
+   width it leaves the picture 77% of the stage's height, or more. */
+.totals {
+  position: relative;
+  z-index: 1;
+  justify-self: center;
+  width: min(100%, var(--stage-height) * 0.77 * 1.25);
+  container-type: inline-size;
+}
+
 .picture { position: relative; width: 100%; height: 100%; overflow: visible }
 
 /* Whatever a chapter isn't about steps back. */
@@ -30,8 +40,5 @@
 @keyframes drizzle { to { transform: translateY(320px) } }
 
 @media (aspect-ratio < 1.15), (width < 50rem) and (aspect-ratio < 1.45) {
-  .stage { z-index: 1; height: var(--upright-stage); padding: 0; box-shadow: 0 0 8px 6px var(--night) }
-
-  /* The sum is no wider than the picture, which keeps it clear of the gauge and its badge. */
-  .totals { justify-self: center; width: min(100%, (var(--upright-stage) - 4.5rem) * 1.25) }
+  .stage { --stage-height: var(--upright-stage); z-index: 1; padding: 0; box-shadow: 0 0 8px 6px var(--night) }
 }

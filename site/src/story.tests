@@ -26,7 +26,7 @@ test "the ledgers gain each shovelful, and the real number never moves" {
   read_to(tab, "morning", 0.5)
   expect tally(tab) == [286, 4047, 4333]
   expect numbers(tab, ".picture .figure") == [664, 631, 486, 631, 599, 688, 634, 4333]
-  expect tab.texts(css(".stage .amount + dd"))[1..] == ["in 123 shovelfuls", "or 9 ft"]
+  expect tab.texts(css(".stage .tally dd:last-child"))[1..] == ["in 123 shovelfuls", "9 ft"]
 }
 
 test "the captions and the town hall's clock keep the record's time" {

@@ -24,7 +24,10 @@ dt { font-weight: 600 }
   line-height: 1.15;
 }
 
-.official .amount { color: var(--official); text-shadow: 0 0 0.6em #ffa53d99 }
+.depth { color: var(--snow); font-size: max(0.85 * var(--unit), var(--size) * 0.42); font-weight: 600; line-height: 1.2 }
+
+.official dd { color: var(--official) }
+.official .amount { text-shadow: 0 0 0.6em #ffa53d99 }
 
 .amount::before { position: absolute; left: 0; translate: -50%; color: var(--faint); font-weight: 300 }
 .gap .amount::before { content: "+" }

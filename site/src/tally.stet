@@ -9,26 +9,30 @@ pub view Tally(books: Books, feathers: Int, shovelfuls: Int) {
   <dl class="tally">
     <div class="real">
       <dt>"Real feathers"</dt>
-      <dd class="amount">{feathers.with_commas()}</dd>
+      <Amount feathers={feathers}/>
       <dd>"from one shake"</dd>
     </div>
     if @falling > 0 {
       <div class="gap minus">
         <dt>"Yet to land"</dt>
-        <dd class="amount">{@falling.with_commas()}</dd>
+        <Amount feathers={@falling}/>
         <dd>"in no ledger"</dd>
       </div>
     } else {
       <div class="gap">
         <dt>"Counted again"</dt>
-        <dd class="amount">{books.recounts().with_commas()}</dd>
+        <Amount feathers={books.recounts()}/>
         <dd>"in {shovelfuls.with_noun("shovelful", "shovelfuls")}"</dd>
       </div>
     }
     <div class="official">
       <dt>"Official total"</dt>
-      <dd class="amount">{books.official_total().with_commas()}</dd>
-      <dd>"or {depth(books.official_total())}"</dd>
+      <Amount feathers={books.official_total()}/>
     </div>
   </dl>
+}
+
+view Amount(feathers: Int) {
+  <dd class="amount">{feathers.with_commas()}</dd>
+  <dd class="depth">{depth(feathers)}</dd>
 }
