@@ -2,6 +2,7 @@
 import router
 import ./aftermath { Aftermath }
 import ./choice
+import ./depth { depth }
 import ./judgment { pronounce }
 import ./night { Night }
 import ./record { Shop, all_shops }
@@ -66,23 +67,29 @@ view Savings(night: Night, rerun: Retrial) {
     <dl>
       <div>
         <dt>"What the confiscated shovels really threw"</dt>
-        <dd>{rerun.confiscated.with_commas()}</dd>
+        <Saving entries={rerun.confiscated}/>
       </div>
       <div class="addend">
         <dt>"What the others ran short of"</dt>
-        <dd>{rerun.shortfall.with_commas()}</dd>
+        <Saving entries={rerun.shortfall}/>
       </div>
       <div class="saved">
         <dt>"Entries saved"</dt>
-        <dd>{rerun.saved().with_commas()}</dd>
+        <Saving entries={rerun.saved()}/>
       </div>
     </dl>
+    <small class="rounding">"Depths are rounded down, so an inch can go astray."</small>
     <p>"Feather {night.star + 1} was counted {times(@before)}."</p>
     <p>
       "It is {if @after == @before { "still" } else { "now" }} counted "
       <strong>{times(@after)}</strong>"."
     </p>
   </div>
+}
+
+view Saving(entries: Int) {
+  <dd class="amount">{entries.with_commas()}</dd>
+  <dd class="depth">{depth(entries)}</dd>
 }
 
 view Shovels(night: Night, taken: [Shop], savings: [Int], on.pick: Shop) {

@@ -11,7 +11,8 @@ fn sum_in(tab: BrowserTab) -> Text {
   tab.texts(css(".appeal .tally dd")).join(", ").replace(", from one shake,", " +")
 }
 
-fn savings_in(tab: BrowserTab) -> List<Int> { numbers(tab, ".savings dd") }
+fn savings_in(tab: BrowserTab) -> List<Int> { numbers(tab, ".savings .amount") }
+fn depths_saved(tab: BrowserTab) -> List<Text> { tab.texts(css(".savings .amount + .depth")) }
 fn star_in(tab: BrowserTab) -> Text { tab.texts(css(".savings p")).join(" ") }
 fn taken_in(tab: BrowserTab) -> List<Text> { tab.texts(css(".shovels :checked + span b")) }
 
@@ -19,7 +20,7 @@ test "at first no shovel is taken, and each says what it alone would save" {
   tab = open_tab("/")
   expect taken_in(tab).is_empty() and tab.is_visible("Pawnshop’s sign")
   expect sum_in(tab) == "286, 7 in + 4,047, 8 ft 5 in, in 123 shovelfuls, 4,333, 9 ft"
-  expect savings_in(tab) == [0, 0, 0]
+  expect savings_in(tab) == [0, 0, 0] and depths_saved(tab) == ["0 in", "0 in", "0 in"]
   alone = [1505, 1766, 1422, 1450, 1619, 1359, 1384]
   expect numbers(tab, ".shovels strong") == alone
   tab.click(baker)
@@ -63,6 +64,45 @@ test "an address restores the choice, and the story still tells the real night" 
 test "with all seven taken, the whole saving is what they threw" {
   tab = open_tab("/?without=optician,baker,barber,bookseller,pawnshop,fishmonger,florist")
   expect savings_in(tab) == [4047, 0, 4047]
+  expect depths_saved(tab) == ["8 ft 5 in", "0 in", "8 ft 5 in"]
+}
+
+test "each saving has its own depth, though the parts can then be an inch short of their total" {
+  tab = open_tab("/?case=1810&without=optician,fishmonger")
+  expect savings_in(tab) == [1322, 1162, 2484]
+  expect depths_saved(tab) == ["2 ft 9 in", "2 ft 5 in", "5 ft 2 in"]
+
+  tab.click("Confiscate the optician’s shovel")
+  tab.click(baker)
+  expect savings_in(tab) == [1288, 1994, 3282]
+  expect depths_saved(tab) == ["2 ft 8 in", "4 ft 1 in", "6 ft 10 in"]
+  expect tab.has_text(css(".savings"), "Depths are rounded down")
+}
+
+test "on a phone each saving's depth fits beside its count, and is the smaller figure" {
+  set_time_limit(120s)
+
+  // No depth is longer than "3 ft 10 in".
+  (address, depths) = each(
+    ("/?case=1918&without=barber", "1 ft 5 in, 2 ft 3 in, 3 ft 8 in"),
+    ("/?case=1918&without=baker", "1 ft 1 in, 2 ft 8 in, 3 ft 10 in"),
+  )
+  tab = open_tab(address)
+  expect depths_saved(tab).join(", ") == depths
+  for (width, height) in [(320, 568), (568, 320)] {
+    tab.resize(width, height)
+    wait(50ms)
+    total = tab.bounding_box(css(".saved .amount"))
+    for row in 1..=3 {
+      figure = ".savings dl > :nth-child({row})"
+      (count, box) =
+        (tab.bounding_box(css("{figure} .amount")), tab.bounding_box(css("{figure} .depth")))
+      expect count.x + count.width == total.x + total.width
+      expect count.x + count.width < box.x and box.x + box.width <= F64(width)
+      expect count.y < box.y and box.y + box.height <= count.y + count.height
+      expect not tab.overflows_horizontally(css("{figure} .depth"))
+    }
+  }
 }
 
 test "a feather can be counted more often though the total falls" {
