@@ -7,7 +7,9 @@ import ./feuds { Feuds }
 import ./findings
 import ./record { Record, Shop, Throw, never_overdraws, shop_count }
 
-const reported_feet = 9
+// The mayor declares an emergency once the official total reaches this, which ends the night.
+pub const emergency_total = 9 * feathers_per_foot
+
 const star_count = 40
 
 pub data Night {
@@ -54,7 +56,7 @@ pub fn invent(seed: Int) -> Night {
   loop {
     quarrels = feuds.invent(edit rng, street)
     falls = shake_quilt(edit rng)
-    throws = quarrels.fight(edit rng, falls, reported_feet * feathers_per_foot)
+    throws = quarrels.fight(edit rng, falls, emergency_total)
     if not first_load_comes_back(street, throws) { continue }
     morning = replay(falls, throws)
     culprit = findings.culprit(morning) else continue

@@ -19,8 +19,9 @@ line { stroke: var(--rule) }
 text { fill: var(--faint); font-size: 12px }
 .level { text-anchor: end; dominant-baseline: middle }
 .hour { text-anchor: middle }
-text.fallen { fill: var(--snow); font-weight: 700 }
+text.fallen, .emergency text { fill: var(--snow); font-weight: 700 }
 rect { fill: #7779b3 }
+.emergency line { stroke: var(--snow) }
 
 polyline { fill: none; stroke: currentColor; stroke-linejoin: round; vector-effect: non-scaling-stroke }
 polyline.retrial { stroke-width: 4 }

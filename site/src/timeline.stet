@@ -1,6 +1,7 @@
 // A chart of the official total against the clock, for the real night and for a retrial.
+import ./depth { depth }
 import ./findings { running_totals }
-import ./night { Night }
+import ./night { Night, emergency_total }
 import ./record { Throw }
 import ./words { clock_time }
 
@@ -25,7 +26,11 @@ pub view Timeline(night: Night, retried: [Throw]) {
     </figcaption>
 
     // The labels are placed by percentages, so they keep their size on a phone.
-    <svg class="axes" role="img" aria-label="Both nights’ official totals, against the clock">
+    <svg
+      class="axes"
+      role="img"
+      aria-label="Both nights’ official totals, against the clock, with a line where the emergency was declared, at {depth(emergency_total)}"
+    >
       for total in 1000..=highest_total by 1000 {
         <line x2="100%" y1={level(total)} y2={level(total)}/>
         <text class="level" x="-6" y={level(total)}>{total.with_commas()}</text>
@@ -35,6 +40,12 @@ pub view Timeline(night: Night, retried: [Throw]) {
         <line x1={percent(round, @end)} x2={percent(round, @end)} y2="100%"/>
         <text class="hour" x={percent(round, @end)} y="100%" dy="17">{clock_time(round)}</text>
       }
+
+      // This label is inside the chart, since beside the scale it would touch "4,000".
+      <g class="emergency">
+        <line x2="100%" y1={level(emergency_total)} y2={level(emergency_total)}/>
+        <text x="6" y={level(emergency_total)} dy="-5">{depth(emergency_total)}</text>
+      </g>
 
       // In here, a point is a round and a total.
       <svg viewBox="0 {-highest_total} {@end} {highest_total}" preserveAspectRatio="none">

@@ -41,8 +41,33 @@ test "with all seven taken the line is level, and each line is where the scales 
   expect tab.attribute(css(".hour", text: "12:00 am"), "x") == "38.46%"
 }
 
+test "a line marks nine feet whatever is taken, and the real night ends above it" {
+  set_time_limit(120s)
+  tab = open_tab(
+    each(
+      "/?case=1810",
+      "/?case=1810&without=optician,baker,barber,bookseller,pawnshop,fishmonger,florist",
+      "/?case=1918&without=barber",
+    )
+  )
+  expect tab.texts(css(".emergency text")) == ["9 ft"]
+  expect tab.name_of(css(".axes")).ends_with("the emergency was declared, at 9 ft")
+  for (width, height) in [(1280, 800), (320, 568), (568, 320)] {
+    tab.resize(width, height)
+    wait(50ms)
+    (axes, line) = (tab.bounding_box(css(".axes")), tab.bounding_box(css(".emergency line")))
+    expect (line.y - axes.y - axes.height * (1.0 - 4320.0 / 5000.0)).abs() < 0.1
+    expect (line.x - axes.x).abs() < 0.5 and (line.width - axes.width).abs() < 0.5
+    expect tab.bounding_box(css("polyline.real-night")).y < line.y
+
+    label = tab.bounding_box(css(".emergency text"))
+    expect 0.0 <= line.y - label.y - label.height < 4.0
+    expect not tab.bounding_boxes(css(".level")).any(other => other.overlaps(label))
+  }
+}
+
 fn fixtures_in(tab: BrowserTab) -> List<BoundingBox> {
-  tab.bounding_boxes(css(".shovels label, .axes text, polyline.real-night, .ruling"))
+  tab.bounding_boxes(css(".shovels label, .axes text, .emergency, polyline.real-night, .ruling"))
 }
 
 test "no choice moves the scales, the shovels or the ruling" {
