@@ -81,6 +81,13 @@ books, is only tested.
   verdict lists every shop that saves the most, once each, and no other.
 - Only tested: The ruling's words, and the figures beside the shovels.
 
+**A depth is its count at forty feathers to the inch.**
+- Proved: Any count is written as its whole inches, rounded down, in the form "7 in", "9 ft" or
+  "8 ft 5 in".
+- Only tested: The sum and the savings put the right depth with each count, on the way up as on the
+  way down, and they fit a phone. Until the audit, the official total's is the gauge's. The chart's
+  "9 ft" line is at 4,320.
+
 ## Decisions
 
 - Forty feathers make an inch, and depths are rounded down. A night ends with the shovelful that
@@ -93,6 +100,7 @@ books, is only tested.
   total. That's why only the counts have a "+" and an "=".
 - The depth under the story's official total is the one on the gauge, until the audit takes the
   gauge apart. From then on the gauge reads what's left in it, and the total keeps its own depth.
+  In the opening, the gauge has the town's report, and the sum is out of sight.
 - A recount is blamed on the shop that threw the feather, and not on the one that wrote it down.
 - A shovelful is counted when it lands. A caption gives the figures for the end of its chapter.
 - A pile's figure drops by a whole shovelful as the throw begins, though the feathers lift off over
