@@ -13,7 +13,7 @@
   --sky: linear-gradient(#070618, #17113f 45%, #46205c 85%);
   --zenith: #232c66;
   --dawn: linear-gradient(var(--zenith), #3b3b80 36%, #744880 56%, #c46c68 70%, #f5ab78 80%);
-  --upright-stage: min(56svh, 80vw + 5.5rem);
+  --upright-stage: min(58svh, 80vw + 5.5rem);
   --gutter: clamp(1rem, 3vw, 4rem);
   --chart-text: 19px;
   --font-story: "Iowan Old Style", "Palatino Linotype", Palatino, Georgia, "Liberation Serif", serif;
