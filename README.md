@@ -19,36 +19,41 @@ It's written in Stet, whose pages are experimental. It has only been tried in Ch
 
 ## The rules that it keeps
 
-The proofs are about the bookkeeping, and say nothing of a call that panics or never ends. They stop
-at the views: which round a scroll position means, and all that the page draws and says from the
-books, is only tested.
+A night's *record* lists the roof that each feather fell on, and then every shovelful. Shovelfuls
+that fly together make a *round*. A shop's *ledger* counts every feather that lands on it, and the
+*official total* adds up the ledgers. A feather's *trail* lists the roofs that it landed on.
+
+The proofs cover the figures that are worked out from the record. **All that the page draws and says
+with those figures is only tested,** and so is how it reads the scroll position, the controls and the
+address. No proof rules out a panic or a hang.
 
 **The real number of feathers never changes.**
 - Proved: After any shovelfuls, each feather that fell lies on exactly one roof, and nothing else
-  does. However many shovelfuls fly at once, each pile has lost just its own, and the piles and the
-  loads add up to the real number. A round's loads are all on their roofs when it begins.
-- Only tested: The page draws that many, on the right roofs and in the air. Its piles and flying
-  feathers are counted halfway through every round of case 1810.
+  does. While shovelfuls fly, each pile is short by just what its shop threw, so the piles and the
+  feathers in the air add up to the real number.
+- Checked on every call: The feathers that a round throws are all on their throwers' roofs when it
+  begins. The page would panic if they weren't, and no test has seen that happen.
+- Only tested: The page draws that many feathers, on the right roofs and in the air. They're counted
+  halfway through every round of case 1810.
 
-**The gap is fully explained.**
+**The gap between the real number and the official total is fully explained.**
 - Proved: The official total is the real feathers plus the size of every shovelful. Each ledger
   overstates its roof by just what was thrown off it. The feathers' trails visit each shop just as
   often as its ledger says, and each ends on the roof where its feather lies.
 - Only tested: The running sum, the gauge, the audit and the appendix show those figures.
 
 **Everything comes from one record.**
-- Proved, of the books for any round, which the stage and the captions read: Each ledger holds what
-  the record says has fallen on that shop or landed on it by then. Each feather's trail is its fall,
-  and then just the shovelfuls that took it from the top of a pile. The shovelfuls about to fly are
-  just the next round's.
-- Proved, of the findings: Each route that was used is listed once, with its own shovelfuls and
-  feathers, and no other is. The busiest are all those that no route outdid, once each. The culprit
-  threw more feathers than any other shop, and the most counted feather was counted more than any
-  other. The line-up's order has every feather once, starting with the most counted.
+- Proved: After any round, each ledger holds what the record says has landed on that shop by then.
+  Each feather's trail is its fall, and then just the shovelfuls that took it from the top of a pile.
+  The shovelfuls about to fly are just the next round's.
+- Proved: The flow chart's routes, from one roof to another, are just those that were used. Each is
+  listed once, with its own shovelfuls and feathers. The busiest is the one that carried the most
+  feathers, or all that tie for it.
+- Proved: The culprit threw more feathers than any other shop. The list of feathers to pick from has
+  each of them once, starting with the most counted.
 - Only tested: The arcs, each caption's figures, and a feather's replay and diary.
 
 **Scrolling backward unthrows every shovelful.**
-- Proved: Nothing about scrolling itself. The stage is worked out afresh from the scroll position.
 - Only tested: Figures and shapes are the same on the way up as on the way down, and after a reload.
   The story keeps its pace at a phone's and a tablet's sizes, and follows a finger. A resize keeps
   the reader's place.
@@ -57,36 +62,36 @@ books, is only tested.
 - Proved: From 260 to 350 feathers fall, and the official total is at least nine feet and less than
   ten. The rounds come in order, and no shop is in two of one round's shovelfuls. No shovelful is
   empty, or has more than its roof holds.
-- Checked on every call: One feather was counted forty times, and every other fewer. The first three
-  shovelfuls go from the baker to the barber, the pawnshop and the baker, and none is smaller than
-  the last. Those are proved of each night that's returned, but only because a seed draws nights
-  until it has such a one. Also, replaying a shovelful that's larger than its pile would panic.
-- Only tested: That search ends, and that panic never comes. A seed always gives the same night,
-  which has no idle round. Each feather of the baker's first load is back after three rounds. Until
-  the brawl, the shops throw just as the captions' feuds say.
+- Checked on every call: One feather was counted forty times, and every other fewer. No shop ties
+  with the culprit. The first three shovelfuls go from the baker to the barber, the pawnshop and the
+  baker, and none is smaller than the one before. A seed keeps inventing nights until one passes.
+- Only tested: A seed finds such a night, and always the same one. Somebody throws in every round.
+  Each feather of the baker's first shovelful is back on his roof after three rounds. Until "Blizzard
+  conditions", the shops throw just as the captions' feuds say.
 
-**A retrial replays the same record, without the confiscated shovels.**
+**The appeal's retrial replays the same record, without the confiscated shovels.**
 - Proved: A shop without a shovel throws nothing. Every other shovelful keeps its time, target and
   size, or is all that its roof holds if that's less. From a bare roof there's none. The piles,
   ledgers and trails are just what those shovelfuls make them.
-- Proved: Taking more shovels never raises the official total, after any round of the night.
-- Proved: A retrial has all the real feathers and no others. Its total is those plus its shovelfuls.
-  Its first saving is what the confiscated shovels really threw, and its second, which is never
-  negative, is the rest of its difference from the real night. With none taken, it's the real night.
+- Proved: Taking more shovels never raises the official total, after any round of the night. One
+  feather can still be counted more often than before.
+- Proved: A retrial has all the real feathers and no others, and its total is those plus its
+  shovelfuls. With no shovel taken, it's the real night.
+- Proved: The two savings add up to the fall in the official total. The first is what the confiscated
+  shovels really threw. The second, what the others ran short of, is never negative.
 - Only tested: The appeal's street, sum, savings and chart show those figures, and the chart's scales
-  stay put. The address holds the choice. The story, the feathers and the appendix tell the real night.
+  stay put. The address holds the choice. The rest of the page still tells the real night.
 
-**The verdict is upheld if no shovel alone saves more than the culprit's.**
-- Proved: That rule, and that each shovel's figure is what a retrial without it alone saves. An unsafe
-  verdict lists every shop that saves the most, once each, and no other.
+**The verdict is upheld unless taking some other shovel alone saves more than taking the culprit's.**
+- Proved: That rule, and that each shovel's saving is what a retrial without just that shovel saves.
+  An unsafe verdict lists every shop whose shovel saves the most, once each, and no other.
 - Only tested: The ruling's words, and the figures beside the shovels.
 
 **A depth is its count at forty feathers to the inch.**
-- Proved: Any count is written as its whole inches, rounded down, in the form "7 in", "9 ft" or
-  "8 ft 5 in".
+- Proved: A count is rounded down to whole inches, and written as "7 in", "9 ft" or "8 ft 5 in".
 - Only tested: The sum and the savings put the right depth with each count, on the way up as on the
-  way down, and they fit a phone. Until the audit, the official total's is the gauge's. The chart's
-  "9 ft" line is at 4,320.
+  way down. They fit a phone at the usual size of type. Until the audit, the gauge reads the same
+  depth as the official total. The chart's "9 ft" line is at 4,320 feathers.
 
 ## Decisions
 
