@@ -67,7 +67,7 @@ test "with all seven taken, the whole saving is what they threw" {
   expect depths_saved(tab) == ["8 ft 5 in", "0 in", "8 ft 5 in"]
 }
 
-test "each saving has its own depth, though the parts can then be an inch short of their total" {
+test "the savings' depths add up to the depth saved" {
   tab = open_tab("/?case=1810&without=optician,fishmonger")
   expect savings_in(tab) == [1322, 1162, 2484]
   expect depths_saved(tab) == ["2 ft 9 in", "2 ft 5 in", "5 ft 2 in"]
@@ -75,8 +75,28 @@ test "each saving has its own depth, though the parts can then be an inch short 
   tab.click("Confiscate the optician’s shovel")
   tab.click(baker)
   expect savings_in(tab) == [1288, 1994, 3282]
-  expect depths_saved(tab) == ["2 ft 8 in", "4 ft 1 in", "6 ft 10 in"]
-  expect tab.has_text(css(".savings"), "Depths are rounded down")
+  expect depths_saved(tab) == ["2 ft 8 in", "4 ft 2 in", "6 ft 10 in"]
+  expect not tab.has_text(css(".savings"), "astray")
+
+  tab.visit("/?case=42&without=barber")
+  expect savings_in(tab) == [672, 1591, 2263]
+  expect depths_saved(tab) == ["1 ft 5 in", "3 ft 4 in", "4 ft 9 in"]
+  for shop in 0..7 {
+    shovel = css(".shovels .neon-{shop} input")
+    if not tab.is_checked(shovel) { tab.click(shovel) }
+  }
+
+  expect savings_in(tab) == [4039, 0, 4039]
+  expect depths_saved(tab) == ["8 ft 5 in", "0 in", "8 ft 5 in"]
+}
+
+test "the depth saved is the fall on the gauge, and the verdict agrees with the first saving" {
+  tab = open_tab("/?case=1810&without=fishmonger")
+  expect tab.texts(css(".appeal .tally .depth")) == ["7 in", "5 ft 7 in", "6 ft 2 in"]
+  expect savings_in(tab) == [673, 686, 1359]
+  expect depths_saved(tab) == ["1 ft 5 in", "1 ft 5 in", "2 ft 10 in"]
+  expect tab.texts(css("#chapter-verdict strong"))[1..] == ["673", "1 ft 5 in", "7 in"]
+  expect tab.has_text(css(".ruling"), "leaves 6 ft 2 in on the gauge")
 }
 
 test "on a phone each saving's depth fits beside its count, and is the smaller figure" {
@@ -141,7 +161,7 @@ test "another case starts with none taken, and a choice adds no step for Back" {
   expect taken_in(tab).size == 2
   tab.back()
   expect tab.address() == "/?case=42&without=psychic"
-  expect sum_in(tab) == "303, 7 in + 3,395, 7 ft, in 87 shovelfuls, 3,698, 7 ft 8 in"
+  expect sum_in(tab) == "303, 7 in + 3,395, 7 ft 1 in, in 87 shovelfuls, 3,698, 7 ft 8 in"
 }
 
 test "a phone shows the total and all seven shovels together, either way up" {

@@ -11,8 +11,9 @@ test "each figure of the story's sum has its depth, on the way down and on the w
   tab = open_tab("/")
   stops: List<(Text, F64, List<Int>, List<Text>)> = [
     ("shake", 0.25, [286, 286, 0], ["7 in", "7 in", "0 in"]),
-    ("shake", 0.8, [286, 115, 171], ["7 in", "2 in", "4 in"]),
+    ("shake", 0.8, [286, 115, 171], ["7 in", "3 in", "4 in"]),
     ("survey", 0.5, [286, 0, 286], ["7 in", "0 in", "7 in"]),
+    ("barber", 1.0, [286, 39, 325], ["7 in", "1 in", "8 in"]),
     ("ring", 1.0, [286, 375, 661], ["7 in", "9 in", "1 ft 4 in"]),
     ("morning", 0.5, [286, 4047, 4333], ["7 in", "8 ft 5 in", "9 ft"]),
   ]
@@ -20,6 +21,14 @@ test "each figure of the story's sum has its depth, on the way down and on the w
     read_to(tab, chapter, progress)
     expect tally(tab) == counts and depths(tab) == expected
   }
+}
+
+test "the sum's depths add up where the counts' odd feathers make another inch" {
+  tab = open_tab("/?case=42")
+  read_to(tab, "shake", 0.75)
+  expect tally(tab) == [303, 152, 151] and depths(tab) == ["7 in", "4 in", "3 in"]
+  read_to(tab, "morning", 0.5)
+  expect tally(tab) == [303, 4039, 4342] and depths(tab) == ["7 in", "8 ft 5 in", "9 ft"]
 }
 
 test "the official total's depth is the gauge's, until the audit takes the gauge apart" {
