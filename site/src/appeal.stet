@@ -2,13 +2,14 @@
 import router
 import ./aftermath { Aftermath }
 import ./choice
-import ./depth { depth }
+import ./depth { feet_and_inches }
 import ./judgment { pronounce }
 import ./night { Night }
 import ./record { Shop, all_shops }
 import ./retrial { Retrial, retry }
 import ./ruling { rule_on }
 import ./story { Highlighted }
+import ./sums { Figure }
 import ./tally { Tally }
 import ./timeline { Timeline }
 import ./words { capitalized, times }
@@ -60,6 +61,7 @@ pub view Appeal(night: Night, without: Str) {
 }
 
 view Savings(night: Night, rerun: Retrial) {
+  live savings = sums.Savings(rerun)
   live before = night.morning.trails[night.star].size
   live after = rerun.morning.trails[night.star].size
 
@@ -67,15 +69,15 @@ view Savings(night: Night, rerun: Retrial) {
     <dl>
       <div>
         <dt>"What the confiscated shovels really threw"</dt>
-        <Saving entries={rerun.confiscated}/>
+        <Saving figure={@savings.confiscated}/>
       </div>
       <div class="addend">
         <dt>"What the others ran short of"</dt>
-        <Saving entries={rerun.shortfall}/>
+        <Saving figure={@savings.shortfall}/>
       </div>
       <div class="saved">
         <dt>"Entries saved"</dt>
-        <Saving entries={rerun.saved()}/>
+        <Saving figure={@savings.saved}/>
       </div>
     </dl>
     <small class="rounding">"Depths are rounded down, so an inch can go astray."</small>
@@ -87,9 +89,9 @@ view Savings(night: Night, rerun: Retrial) {
   </div>
 }
 
-view Saving(entries: Int) {
-  <dd class="amount">{entries.with_commas()}</dd>
-  <dd class="depth">{depth(entries)}</dd>
+view Saving(figure: Figure) {
+  <dd class="amount">{figure.count.with_commas()}</dd>
+  <dd class="depth">{feet_and_inches(figure.inches)}</dd>
 }
 
 view Shovels(night: Night, taken: [Shop], savings: [Int], on.pick: Shop) {

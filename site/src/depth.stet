@@ -3,16 +3,25 @@
 pub const feathers_per_inch = 40
 pub const feathers_per_foot = 12 * feathers_per_inch
 
-// A depth is always rounded down to the inch, as in "9 ft 1 in".
+// What a gauge reads, which is always rounded down.
+pub fn inches_of(feathers: Int) -> Int { feathers / feathers_per_inch }
+
+// A reading in words. A difference between two readings is in sums.stet.
 pub fn depth(feathers: Int) -> Text {
-  spec whole_inches = feathers / 40
-  claim if feathers >= 0 and whole_inches < 12 { result == "{whole_inches} in" }
+  claim result == feet_and_inches(feathers / 40)
+
+  feet_and_inches(inches_of(feathers))
+}
+
+// As in "9 ft 1 in".
+pub fn feet_and_inches(whole_inches: Int) -> Text {
+  claim if 0 <= whole_inches < 12 { result == "{whole_inches} in" }
   claim if whole_inches >= 12 and whole_inches % 12 == 0 { result == "{whole_inches / 12} ft" }
   claim if whole_inches >= 12 and whole_inches % 12 != 0 {
     result == "{whole_inches / 12} ft {whole_inches % 12} in"
   }
 
-  (feet, inches) = (feathers / feathers_per_foot, feathers % feathers_per_foot / feathers_per_inch)
+  (feet, inches) = (whole_inches / 12, whole_inches % 12)
   if feet == 0 {
     "{inches} in"
   } else if inches == 0 {

@@ -1,38 +1,39 @@
 // The running sum above the picture.
 import ./books { Books }
-import ./depth { depth }
+import ./depth { feet_and_inches }
+import ./sums { Figure, Sum }
 
 // `feathers` is how many the quilt let go, including any that haven't landed.
 pub view Tally(books: Books, feathers: Int, shovelfuls: Int) {
-  live falling = feathers - books.real_total()
+  live sum = Sum(feathers, books.official_total())
 
   <dl class="tally">
     <div class="real">
       <dt>"Real feathers"</dt>
-      <Amount feathers={feathers}/>
+      <Amount figure={@sum.real}/>
       <dd>"from one shake"</dd>
     </div>
-    if @falling > 0 {
+    if @sum.is_falling() {
       <div class="gap minus">
         <dt>"Yet to land"</dt>
-        <Amount feathers={@falling}/>
+        <Amount figure={@sum.gap}/>
         <dd>"in no ledger"</dd>
       </div>
     } else {
       <div class="gap">
         <dt>"Counted again"</dt>
-        <Amount feathers={books.recounts()}/>
+        <Amount figure={@sum.gap}/>
         <dd>"in {shovelfuls.with_noun("shovelful", "shovelfuls")}"</dd>
       </div>
     }
     <div class="official">
       <dt>"Official total"</dt>
-      <Amount feathers={books.official_total()}/>
+      <Amount figure={@sum.official}/>
     </div>
   </dl>
 }
 
-view Amount(feathers: Int) {
-  <dd class="amount">{feathers.with_commas()}</dd>
-  <dd class="depth">{depth(feathers)}</dd>
+view Amount(figure: Figure) {
+  <dd class="amount">{figure.count.with_commas()}</dd>
+  <dd class="depth">{feet_and_inches(figure.inches)}</dd>
 }
