@@ -87,11 +87,15 @@ address. No proof rules out a panic or a hang.
   An unsafe verdict lists every shop whose shovel saves the most, once each, and no other.
 - Only tested: The ruling's words, and the figures beside the shovels.
 
-**A depth is its count at forty feathers to the inch.**
-- Proved: A count is rounded down to whole inches, and written as "7 in", "9 ft" or "8 ft 5 in".
+**The depths add up, at forty feathers to the inch.**
+- Proved: The real feathers and the official total are each rounded down to whole inches, so the real
+  feathers' depth never changes during a night. A depth is written as "7 in", "9 ft" or "8 ft 5 in".
+- Proved: The sum's depths add up exactly, and so do the savings'. The depth saved is the fall in the
+  official depth. Each of these is less than an inch from its count, so a count of 0 is "0 in".
 - Only tested: The sum and the savings put the right depth with each count, on the way up as on the
-  way down. They fit a phone at the usual size of type. Until the audit, the gauge reads the same
-  depth as the official total. The chart's "9 ft" line is at 4,320 feathers.
+  way down. They fit a phone at the usual size of type. The verdict's depth is the first saving's
+  when only the culprit's shovel is taken. Until the audit, the gauge reads the same depth as the
+  official total. The chart's "9 ft" line is at 4,320 feathers.
 
 ## Decisions
 
@@ -101,8 +105,9 @@ address. No proof rules out a panic or a hang.
   that the baker and the barber sent, and usually some of its own, but not its whole roof.
 - The owner has settled both of those, and no case's night may change again.
 - Each figure of the sum has its depth under it, and each of the appeal's savings has its depth
-  beside it. Every depth is its own count rounded down, so two parts can be an inch short of their
-  total. That's why only the counts have a "+" and an "=".
+  beside it. "Counted again" and "Yet to land" are the difference between the sum's other two depths.
+  The first saving is how far the real night's depth drops with just that count taken off its total,
+  and the second is the rest of the drop. So one count can have two depths, an inch apart.
 - The depth under the story's official total is the one on the gauge, until the audit takes the
   gauge apart. From then on the gauge reads what's left in it, and the total keeps its own depth.
   In the opening, the gauge has the town's report, and the sum is out of sight.
@@ -138,7 +143,7 @@ address. No proof rules out a panic or a hang.
 ## The code, in site/src
 
 - **The night:** `record`, `books`, `findings`, `cast`, `feuds` and `night`. The appeal's rules are
-  in `retrial` and `ruling`.
+  in `retrial` and `ruling`, and `sums` gives the figures their depths.
 - **The telling:** `script`, `captions`, `diary`, `judgment`, `choice`, `depth`, `words`, `layout`
   and `flight`. Like the files above, these have no vars or views.
 - **The views:** `story` follows the scroll, `bookmark` keeps the reader's place, and `stage` draws

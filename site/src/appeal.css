@@ -48,7 +48,7 @@ small { color: var(--faint); font-size: 0.8rem }
 strong { color: white; font-variant-numeric: tabular-nums }
 
 .savings { grid-area: savings; max-width: 30rem; margin-top: 1rem }
-dl { margin: 0 }
+dl { margin: 0 0 1rem }
 dl div { display: flex; align-items: baseline; padding: 0.2rem 0 }
 dt { flex: 1; color: inherit; font: inherit }
 
@@ -58,7 +58,6 @@ dd { flex: 0 0 4rem; margin: 0; color: white; font: 700 1.05rem var(--font-sans)
 .addend .amount::before { content: "+ "; color: var(--faint); font-weight: 300 }
 .saved { border-top: 1px solid var(--faint) }
 .saved :is(dt, dd) { color: var(--official); font-weight: 700 }
-.rounding { display: block; margin-bottom: 1rem }
 
 .ruling {
   grid-area: ruling;

@@ -80,7 +80,6 @@ view Savings(night: Night, rerun: Retrial) {
         <Saving figure={@savings.saved}/>
       </div>
     </dl>
-    <small class="rounding">"Depths are rounded down, so an inch can go astray."</small>
     <p>"Feather {night.star + 1} was counted {times(@before)}."</p>
     <p>
       "It is {if @after == @before { "still" } else { "now" }} counted "

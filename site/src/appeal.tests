@@ -105,7 +105,7 @@ test "on a phone each saving's depth fits beside its count, and is the smaller f
   // No depth is longer than "3 ft 10 in".
   (address, depths) = each(
     ("/?case=1918&without=barber", "1 ft 5 in, 2 ft 3 in, 3 ft 8 in"),
-    ("/?case=1918&without=baker", "1 ft 1 in, 2 ft 8 in, 3 ft 10 in"),
+    ("/?case=1918&without=baker", "1 ft 1 in, 2 ft 9 in, 3 ft 10 in"),
   )
   tab = open_tab(address)
   expect depths_saved(tab).join(", ") == depths

@@ -1,10 +1,12 @@
 // The words of each chapter. Their figures are those of the books when that chapter ends.
-import ./depth { depth, feathers_per_foot, feathers_per_inch }
+import ./depth { depth, feathers_per_foot, feathers_per_inch, feet_and_inches }
 import ./feuds { Duel }
 import ./findings { Route }
 import ./night { Night }
 import ./record { Shop }
+import ./retrial { retry }
 import ./script { Chapter, Scene, closing_round, scene_after }
+import ./sums { Savings }
 import ./words { capitalized, spelled, times }
 
 pub data Caption {
@@ -165,13 +167,14 @@ fn audit(scene: Scene) -> Caption {
 }
 
 fn verdict(night: Night, scene: Scene) -> Caption {
-  thrown = scene.books.accounts[night.culprit].thrown
+  thrown = Savings(retry(night.record, [night.culprit])).confiscated
   shovelfuls = scene.thrown.count(throw => throw.from == night.culprit)
   Caption {
     title: "It was {night.name(night.culprit)}",
     body: "Nobody comes out of this well. But {named(night, night.culprit)} let fly "
-      + "*{times(shovelfuls)}* and caused {figure(thrown)} recounts, more than anyone else. That is "
-      + "*{depth(thrown)}* of snow. Mother Holle, a professional, managed *{depth(scene.books.real_total())}*.",
+      + "*{times(shovelfuls)}* and caused {figure(thrown.count)} recounts, more than anyone else. That is "
+      + "*{feet_and_inches(thrown.inches)}* of snow. Mother Holle, a professional, managed "
+      + "*{depth(scene.books.real_total())}*.",
     witness: night.culprit,
   }
 }

@@ -1,4 +1,5 @@
-// The figures of the running sum and of the appeal's savings, each with its depth.
+// The figures of the running sum and of the appeal's savings, each with its depth. Every depth is
+// the difference between two readings of the gauge, which is what makes them add up.
 import ./depth { inches_of }
 import ./retrial { Retrial }
 
@@ -6,7 +7,11 @@ pub type Figure { pub readonly count: Int, pub readonly inches: Int }
   // A depth is less than an inch from its count, so a count of 0 is 0 inches.
   claim @count >= 0 and @inches >= 0 and -40 < 40 * @inches - @count < 40
 
-fn reading(total: Size) -> Figure { Figure { count: total, inches: inches_of(total) } }
+fn between(lower: Size, higher: Size) -> Figure {
+  require lower <= higher
+
+  Figure { count: higher - lower, inches: inches_of(higher) - inches_of(lower) }
+}
 
 pub type Sum {
   pub readonly real: Figure,
@@ -29,9 +34,9 @@ pub fn Sum.new(feathers: Size, official: Size) -> Sum {
   claim result.official.count == official and result.official.inches == official / 40
 
   Sum {
-    real: reading(feathers),
-    gap: reading((official - feathers).abs()),
-    official: reading(official),
+    real: between(0, feathers),
+    gap: between(min(feathers, official), max(feathers, official)),
+    official: between(0, official),
   }
 }
 
@@ -53,9 +58,12 @@ pub fn Savings.new(rerun: Retrial) -> Savings {
   // The depth saved is the fall in the official depth.
   claim result.saved.inches == before / 40 - after / 40
 
+  retried_total = rerun.morning.official_total()
+  first_total = retried_total + rerun.saved()
+  partway = first_total - rerun.confiscated
   Savings {
-    confiscated: reading(rerun.confiscated),
-    shortfall: reading(rerun.shortfall),
-    saved: reading(rerun.saved()),
+    confiscated: between(partway, first_total),
+    shortfall: between(retried_total, partway),
+    saved: between(retried_total, first_total),
   }
 }
