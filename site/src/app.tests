@@ -18,6 +18,26 @@ test "a mistyped case number gives the first case" {
   expect open_tab("/?case=snow").texts(css(".opening .kicker")) == ["Case no. 1810"]
 }
 
+test "/index.html takes a case and shovels, and keeps the reader's place and choice" {
+  set_time_limit(120s)
+  expect open_tab("/index.html").texts(css(".opening .kicker")) == ["Case no. 1810"]
+
+  tab = open_tab("/index.html?case=42&without=baker")
+  expect tab.texts(css(".opening .kicker")) == ["Case no. 42"]
+  expect tab.texts(css(".shovels :checked + span b")) == ["Baker’s shovel"]
+  expect tab.texts(css(".appeal .official .amount")) == ["2,475"]
+
+  barber = "Confiscate the barber’s shovel"
+  tab.focus(barber)
+  wait(1s)
+  place = tab.bounding_box(barber)
+  tab.press("space")
+  wait(1s)
+  expect tab.is_focused(barber) and tab.bounding_box(barber) == place
+  tab.reload()
+  expect tab.texts(css(".shovels :checked + span b")) == ["Baker’s shovel", "Barber’s shovel"]
+}
+
 test "another case starts from the top, survives a reload, and can be left by Back" {
   set_time_limit(120s)
   tab = open_tab("/")
