@@ -1,4 +1,4 @@
-import test_tabs { css, open_tab, wait }
+import test_tabs { BrowserTab, css, open_tab, wait }
 
 with test_tabs
 
@@ -36,6 +36,29 @@ test "/index.html takes a case and shovels, and keeps the reader's place and cho
   expect tab.is_focused(barber) and tab.bounding_box(barber) == place
   tab.reload()
   expect tab.texts(css(".shovels :checked + span b")) == ["Baker’s shovel", "Barber’s shovel"]
+}
+
+// All that the page says, apart from its address.
+fn contents(tab: BrowserTab) -> Text { "{tab.title()}\n{tab.screen().cut('\n').1 else ""}" }
+
+test "/index.html is the same page as /, whatever the query and whatever the reader does" {
+  set_time_limit(120s)
+  query = each("", "?case=snow", "?without=pawnshop,tailor&case=-3", "?case=27#witnesses")
+  (plain, named) = (open_tab("/{query}"), open_tab("/index.html{query}"))
+  expect contents(named) == contents(plain)
+  for control in [".lineup [aria-label^='Feather 7,']", ".shovels .neon-0", ".shovels .neon-5"] {
+    for tab in [plain, named] { tab.click(css(control)) }
+    expect named.texts(css(".statement h3, .appeal")) == plain.texts(css(".statement h3, .appeal"))
+    expect named.address() == "/index.html{plain.address()[1..]}"
+  }
+
+  // A host may have nothing at "/".
+  named.click("Open another case")
+  expect named.address().starts_with("/index.html?case=")
+}
+
+test "any other path is still not the story" {
+  expect open_tab(each("/about.html", "/index.html/more")).count(css(".story")) == 0
 }
 
 test "another case starts from the top, survives a reload, and can be left by Back" {
