@@ -8,7 +8,7 @@ shovelling the same few hundred feathers onto each other, and wrote down every a
 - **Pick any feather** at the end, by pointer or arrow keys, to replay its night and read its diary.
 - **Hear the appeal:** confiscate any of the shovels, and see the same night without them.
 - **Open another case** for a new street. The seed and the confiscated shovels are in the address,
-  as in `/?case=1810&without=baker,fishmonger`.
+  as in `/?case=1810&without=baker,fishmonger`. `/index.html` is the same page as `/`.
 
 It's written in Stet, whose pages are experimental. It has only been tried in Chromium.
 
@@ -130,6 +130,7 @@ address. No proof rules out a panic or a hang.
 - The address names the confiscated shovels in street order. It's read in any order, ignoring repeats
   and names that aren't in the street. A change of choice adds no step for Back, and leaves the
   reader, the focus and the picked feather alone. Another case starts with none taken.
+  A reader who came by `/index.html` stays at that path, since a host may have nothing at `/`.
 - The appeal's chart runs from the shake to the real night's last shovelful, and from 0 to 5,000. It
   joins the totals after each round with straight lines. A line across it at 4,320, labelled "9 ft",
   shows where the emergency was declared.

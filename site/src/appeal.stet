@@ -15,7 +15,7 @@ import ./timeline { Timeline }
 import ./words { capitalized, times }
 
 // `without` comes from the address, which is the only place that the choice is kept.
-pub view Appeal(night: Night, without: Str) {
+pub view Appeal(night: Night, path: Str, without: Str) {
   live taken = choice.named_in(without, night.street)
   live rerun = retry(night.record, @taken)
   live decision = rule_on(night.record, night.culprit)
@@ -23,7 +23,7 @@ pub view Appeal(night: Night, without: Str) {
 
   fn take_or_return(shop: Shop) {
     next = if @taken.has(shop) { @taken.filter(other => other != shop) } else { @taken + [shop] }
-    router.replace(choice.address(night.seed, night.street, next))
+    router.replace(choice.address(path, night.seed, night.street, next))
   }
 
   <section class="appeal">

@@ -8,10 +8,10 @@ pub fn named_in(without: Str, street: [Trade]) -> List<Shop> {
   all_shops.filter(shop => names.has(street[shop].name))
 }
 
-pub fn address(seed: Int, street: [Trade], taken: [Shop]) -> Href {
+pub fn address(path: Str, seed: Int, street: [Trade], taken: [Shop]) -> Href {
   names = taken.sorted().map(shop => street[shop].name).join(",")
-  path = if taken.is_empty() { "/?case={seed}" } else { "/?case={seed}&without={names}" }
+  query = if taken.is_empty() { "case={seed}" } else { "case={seed}&without={names}" }
 
   // A literal Href would write each comma as %2C.
-  Href.on_this_site(path) else panic("a number and some trades make a plain address")
+  Href.on_this_site("{path}?{query}") else panic("a number and some trades make a plain address")
 }
