@@ -3,9 +3,14 @@
 // that lacks the words or the lines, which gives the contrast of each with what's really behind it.
 import { withTab } from "./chromium.mjs"
 
-// These are WCAG's least contrasts.
-const words = { paint: "fill", least: 4.5 }
-const lines = { paint: "stroke", least: 3 }
+// The least contrasts are WCAG's. An arc is judged along its core, against what's behind all of it.
+const words = { marks: "text", erased: "text", paint: "fill", least: 4.5 }
+const lines = {
+  marks: ".core, .leg, .tube, .axes line, .axes polyline",
+  erased: ".arc path, .leg, .tube, .axes line, .axes polyline",
+  paint: "stroke",
+  least: 3,
+}
 
 const shopColours = ["4fe3ff", "ffa53d", "ff5fa8", "8d9dff", "f5ee55", "4df5a6", "dc7dff"]
 
@@ -55,15 +60,19 @@ function measure(selector) {
   }
 
   function along(line) {
-    const found = [0.2, 0.3, 0.4, 0.45, 0.55, 0.6, 0.7].map(share => {
-      const point = line.getPointAtLength(share * line.getTotalLength())
-      const { x, y } = new DOMPoint(point.x, point.y).matrixTransform(line.getScreenCTM())
-      return bestIn({ left: x - 2, top: y - 2, right: x + 2, bottom: y + 2 })
-    })
-    return found.sort((one, other) => one - other)[3]
+    const found = [0.2, 0.3, 0.4, 0.45, 0.55, 0.6, 0.7]
+      .map(share => line.getPointAtLength(share * line.getTotalLength()))
+      .map(({ x, y }) => new DOMPoint(x, y).matrixTransform(line.getScreenCTM()))
+      .filter(({ y }) => y >= 0)
+      .map(({ x, y }) => bestIn({ left: x - 2, top: y - 2, right: x + 2, bottom: y + 2 }))
+    return found.sort((one, other) => one - other)[found.length >> 1]
   }
 
-  return [...document.querySelectorAll(selector)].map(mark =>
+  // A chapter puts away what it isn't about, and the gauge's ticks run off the top of the screen.
+  const isShown = mark => mark.checkVisibility({ opacityProperty: true })
+    && (mark.tagName !== "text" || mark.getBoundingClientRect().top >= 0)
+
+  return [...document.querySelectorAll(selector)].filter(isShown).map(mark =>
     mark.tagName === "text"
       ? [mark.textContent, bestIn(mark.getBoundingClientRect())]
       : [`${mark.parentNode.classList} ${mark.tagName} ${mark.classList}`, along(mark)])
@@ -91,39 +100,52 @@ async function look(tab, theme, width, height) {
   const screenshot = async () =>
     (await tab.send("Page.captureScreenshot", { optimizeForSpeed: true })).data
 
-  // Returns the marks' names.
-  async function expectPlain(selector, { paint, least }) {
+  async function expectPlain(picture, place = picture, kinds = [words, lines]) {
+    await tab.run(scrollToPart, place)
     const whole = await screenshot()
-    await tab.run(repaint, selector, paint, "transparent")
-    await tab.run(load, whole, await screenshot())
-    await tab.run(repaint, selector, paint, "")
-    const marks = await tab.run(measure, selector)
-    if (marks.length === 0) complain(`nothing matches ${selector}`)
-    for (const [name, contrast] of marks) {
-      if (contrast < least) complain(`"${name.trim()}" has a contrast of ${contrast.toFixed(1)}`)
+    for (const { marks, erased, paint, least } of kinds) {
+      await tab.run(repaint, `${picture} :is(${erased})`, paint, "transparent")
+      await tab.run(load, whole, await screenshot())
+      await tab.run(repaint, `${picture} :is(${erased})`, paint, "")
+      const found = await tab.run(measure, `${picture} :is(${marks})`)
+      if (found.length === 0) complain(`${place} shows no ${marks}`)
+      for (const [name, contrast] of found) {
+        if (!(contrast >= least)) complain(`at ${place}, "${name}" has a contrast of ${contrast?.toFixed(1)}`)
+      }
     }
-    return marks.map(([name]) => name)
   }
 
   const media = { "forced-colors": "active", "prefers-color-scheme": theme, "prefers-reduced-motion": "reduce" }
   const features = Object.entries(media).map(([name, value]) => ({ name, value }))
   await tab.send("Emulation.setEmulatedMedia", { features })
   await tab.send("Emulation.setDeviceMetricsOverride", { width, height, deviceScaleFactor: 2, mobile: false })
-  await tab.visit("/?case=1810")
+  await tab.visit("/?case=1810&without=pawnshop")
 
-  await tab.run(scrollToPart, "#chapter-survey")
-  const piles = (await expectPlain(".stage .pile text", words)).join(" ")
+  await expectPlain(".stage", ".opening")
+  await expectPlain(".stage", "#chapter-survey")
+  const piles = (await tab.run(measure, ".stage .pile text")).map(([count]) => count).join(" ")
   if (piles !== "52 40 36 36 39 47 36") complain(`the piles read ${piles}`)
+  for (const chapter of ["pawnshop", "brawl", "morning", "audit", "verdict", "sentence"]) {
+    await expectPlain(".stage", `#chapter-${chapter}`)
+  }
 
+  for (const picture of [".trace", ".aftermath", ".timeline"]) await expectPlain(picture)
+
+  // With no shovel taken, the real night's line lies on the retrial's.
+  await tab.visit("/?case=1810")
+  const realNight = "polyline.real-night"
+  await expectPlain(".timeline", ".timeline", [{ ...lines, marks: realNight, erased: realNight }])
+
+  // A phone's line-up scrolls, so its seven colours aren't all in sight together.
+  if (width < 780) return
   await tab.run(scrollToPart, ".lineup")
   await tab.run(load, await screenshot())
   const [colours, picked] = await tab.run(readLineup)
   if (colours.join() !== shopColours.join()) complain(`the line-up's colours are ${colours}`)
   if (picked < lines.least) complain("the line-up doesn't show which feather is picked")
-
-  await tab.run(scrollToPart, ".timeline")
-  await expectPlain(".emergency text, text.fallen", words)
-  await expectPlain(".emergency line, .axes polyline", lines)
 }
 
-await Promise.all(["light", "dark"].map(theme => withTab(tab => look(tab, theme, 780, 500))))
+await Promise.all(["light", "dark"].map(theme => withTab(async tab => {
+  await look(tab, theme, 780, 500)
+  await look(tab, theme, 390, 664)
+})))
