@@ -14,6 +14,7 @@ It's written in Stet, whose pages are experimental. It has only been tried in Ch
 
     stet run --watch    # serves it, and needs Node 22.15 or later
     stet test           # most page tests need Chromium
+    stet test --scripts # also looks at the built page in high contrast
     stet prove
     stet release        # writes the site to site/dist
 
@@ -97,6 +98,11 @@ address. No proof rules out a panic or a hang.
   when only the culprit's shovel is taken. Until the audit, the gauge reads the same depth as the
   official total. The chart's "9 ft" line is at 4,320 feathers.
 
+**What the page shows can be seen.**
+- Only tested: In a light or a dark high-contrast theme, the pictures' and the chart's words have a
+  contrast of 4.5 or more, and their lines 3. The line-up has its seven colours, and shows which
+  feather is picked. That's measured for case 1810, in Chromium's emulation of those themes.
+
 ## Decisions
 
 - Forty feathers make an inch, and depths are rounded down. A night ends with the shovelful that
@@ -139,6 +145,8 @@ address. No proof rules out a panic or a hang.
 - On a phone 320 wide, or one on its side, no depth wraps or touches another figure, and the story's
   sum is clear of Mother Holle and the gauge's badge.
 - A case number that can't be read gives case 1810.
+- In a high-contrast theme the pictures, the chart and the line-up keep their own colours, on a plain
+  night sky with no dawn. What a chapter dims is dimmed less, and the audit hides the piles and arcs.
 - With reduced motion, the drizzle stops and a picked feather doesn't play by itself.
 
 ## The code, in site/src

@@ -67,3 +67,15 @@ svg text { font-variant-numeric: tabular-nums }
 .neon-4 { color: #f5ee55 }
 .neon-5 { color: #4df5a6 }
 .neon-6 { color: #dc7dff }
+
+/* Neon and snow can't be seen on white, and their colours mean something. So in a high-contrast
+   theme each picture keeps its colours, on a plain night sky. */
+@media (forced-colors: active) {
+  main .own-colours {
+    --rule: #77739c;
+    --dawn: none;
+    forced-color-adjust: none;
+    background: var(--night);
+    color: var(--snow);
+  }
+}

@@ -9,7 +9,7 @@ import ./street { Legend, Shopfront, Skyline, TownHall }
 import ./words { capitalized, minutes_after_noon }
 
 pub view Aftermath(night: Night, taken: [Shop], rerun: Retrial) {
-  <div class="aftermath">
+  <div class="aftermath own-colours">
     // This is high enough for the longest arc, and for all of 350 feathers on one roof.
     <svg
       viewBox="0 165 1000 635"

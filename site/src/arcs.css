@@ -7,3 +7,5 @@ path { fill: none; stroke: currentColor }
 .core, .arrow, .streak { stroke: color-mix(in srgb, currentColor 45%, white) }
 .arrow { stroke-width: 2.5; stroke-linecap: round; stroke-linejoin: round }
 .streak { stroke-width: 2.5 }
+
+@media (forced-colors: active) { .faded { opacity: 0.65 } }

@@ -20,3 +20,8 @@
 
 .reading rect { fill: var(--night); stroke: var(--official); stroke-width: 1.5 }
 .reading text { fill: var(--official); font-size: max(23px, var(--chart-text) * 0.9); font-weight: 700; text-anchor: middle }
+
+@media (forced-colors: active) {
+  .tube { stroke: var(--faint); stroke-width: 3 }
+  .excused .share { fill-opacity: 0.65 }
+}

@@ -19,3 +19,5 @@ label:has(:focus-visible) svg { outline: 2px solid var(--official); outline-offs
 @media (width < 56rem) {
   .suspects { --cell: 30px; max-height: 12.2rem; overflow-y: auto }
 }
+
+@media (forced-colors: active) { .suspects { box-shadow: 0 0 0 0.25rem var(--night) } }

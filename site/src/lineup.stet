@@ -12,7 +12,7 @@ pub view Lineup(books: Books, chosen: Int, on.pick: Int) {
     <legend>
       "Pick from all {@ranked.size}. The most counted come first, and each has the colour of the roof it fell on."
     </legend>
-    <div class="suspects">
+    <div class="suspects own-colours">
       for rank, feather in @ranked key feather {
         trail = books.trails[feather]
         name = "Feather {feather + 1}, counted {times(trail.size)}"

@@ -27,6 +27,8 @@
 .at-opening .totals, .at-verdict :is(.routes, .snow), .at-sentence .routes { opacity: 0 }
 .at-audit :is(.routes, .snow) { opacity: 0.1 }
 
+@media (forced-colors: active) { .at-audit :is(.routes, .snow) { opacity: 0 } }
+
 /* The opening doesn't give away what the town's snow is made of. */
 .at-opening :global(.slice) { color: var(--snow) }
 

@@ -38,7 +38,7 @@ pub view Stage(night: Night, cue: Cue) {
     }
   }
 
-  <div class="stage at-{cue.chapter.name}">
+  <div class="stage own-colours at-{cue.chapter.name}">
     <div class="dawn" style.opacity={cue.daylight()}></div>
     <div class="drizzle"></div>
     <div class="totals">

@@ -73,3 +73,6 @@ cite { color: var(--faint); font-size: 0.8rem; font-style: normal }
   .body { line-height: 1.4 }
   blockquote p { font-size: 1rem }
 }
+
+/* The captions take a high-contrast theme's colours, so they need its paper behind them too. */
+@media (forced-colors: active) { .chapters { background: Canvas } }

@@ -41,3 +41,5 @@ text { text-anchor: middle }
   .shop .unit { display: none }
   .puddle { opacity: 0.25 }
 }
+
+@media (forced-colors: active) { .unlit .lights, .gone { opacity: 0.65 } }

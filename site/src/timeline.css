@@ -26,3 +26,12 @@ rect { fill: #7779b3 }
 polyline { fill: none; stroke: currentColor; stroke-linejoin: round; vector-effect: non-scaling-stroke }
 polyline.retrial { stroke-width: 4 }
 polyline.real-night { stroke-width: 2; stroke-dasharray: 5 4 }
+
+@media (forced-colors: active) {
+  /* A shadow widens the sky, where padding would leave a phone's key too little room. */
+  .timeline { display: flow-root; box-shadow: 0 0 0 0.6rem var(--night) }
+  .emergency line { stroke-width: 2 }
+
+  /* This shade shows on the retrial's line as well as on the sky. */
+  polyline.real-night, span.real-night::before { color: #7568d8 }
+}

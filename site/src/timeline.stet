@@ -17,7 +17,7 @@ pub view Timeline(night: Night, retried: [Throw]) {
   live rerun = running_totals(night.record.falls, retried, @end)
   live feathers = night.record.falls.size
 
-  <figure class="timeline">
+  <figure class="timeline own-colours">
     <figcaption>
       <b>"The official total"</b>
       <span class="real-night">"The real night: {summary(@real)}"</span>

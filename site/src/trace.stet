@@ -13,7 +13,7 @@ import ./words { minutes_after_noon }
 pub view Trace(night: Night, trail: [Arrival], entries: [Entry], played: F64) {
   live stop = played.floor().to_int_clamped()
 
-  <div class="trace">
+  <div class="trace own-colours">
     <p class="now"><time>{entries[@stop].time}</time>" {entries[@stop].text}"</p>
     <svg
       viewBox="0 310 1000 490"
