@@ -1,4 +1,4 @@
-import test_tabs { css, open_tab }
+import test_tabs { BrowserTab, css, open_tab, wait }
 import ./night { invent }
 import ./reader { read_to }
 
@@ -72,4 +72,39 @@ test "the labels of tied routes stay apart on a phone" {
   read_to(tab, "morning", 0.5)
   labels = tab.bounding_boxes(css(".load"))
   expect labels.size == 2 and not labels[0].overlaps(labels[1])
+}
+
+// Each label is inside the picture, just above a lit route, and touches no pile or other words.
+fn expect_labels_clear(tab: BrowserTab) {
+  read_to(tab, "morning", 0.5)
+  for (width, height) in [(1280, 800), (390, 664)] {
+    tab.resize(width, height)
+    wait(50ms)
+    picture = tab.bounding_box(css(".picture"))
+    others = tab.bounding_boxes(css(".picture :is(text:not(.load), .pile rect, .holle)"))
+    labels = tab.bounding_boxes(css(".load"))
+    lit = tab.bounding_boxes(css(".stage .arc:not(.faded) .core"))
+    for label in labels {
+      expect picture.x <= label.x and label.x + label.width <= picture.x + picture.width
+      expect picture.y <= label.y and not others.any(other => other.overlaps(label))
+      expect labels.count(other => other.overlaps(label)) == 1
+      expect lit.any(arc => {
+        label.x < arc.x + arc.width
+          and arc.x < label.x + label.width
+          and 0.0 <= arc.y - (label.y + label.height) < 2.5 * label.height
+      })
+    }
+  }
+}
+
+test "a tall pile doesn't hide the busiest route's label" {
+  set_time_limit(120s)
+  (seed, label, pile) = each(
+    (59638, "623 feathers", "196"),
+    (1125, "720 feathers", "175"),
+    (20466, "607 feathers", "200"),
+  )
+  tab = open_tab("/?case={seed}")
+  expect_labels_clear(tab)
+  expect tab.texts(css(".load")) == [label] and tab.count(css(".stage .pile", text: pile)) == 1
 }
