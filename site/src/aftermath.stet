@@ -18,7 +18,7 @@ pub view Aftermath(night: Night, taken: [Shop], rerun: Retrial) {
       aria-label={description(night, taken, rerun)}
     >
       <Skyline/>
-      <Arcs thrown={rerun.throws} shows_busiest={false}/>
+      <Arcs thrown={rerun.throws} books={rerun.morning} shows_busiest={false}/>
       for shop in all_shops {
         trade = night.street[shop]
         <Keeper shop={shop} trade={trade} lean={0.0} is_disarmed={taken.has(shop)}/>

@@ -1,12 +1,14 @@
 // The flow chart: one glowing arc for each route, as thick as the snow that it has carried.
+import ./books { Books }
 import ./findings { Route, busiest, routes }
+import ./labels { labels_for }
 import ./layout { arch_between }
 import ./record { Throw }
 
 const feathers_per_unit_of_width = 24.0
 
 // With `shows_busiest`, the busiest routes are labelled and the others fade.
-pub view Arcs(thrown: [Throw], shows_busiest: Bool) {
+pub view Arcs(thrown: [Throw], books: Books, shows_busiest: Bool) {
   live used = routes(thrown)
   live chosen = if shows_busiest { busiest(@used) } else { List<Route>() }
 
@@ -14,16 +16,9 @@ pub view Arcs(thrown: [Throw], shows_busiest: Bool) {
     <Arc route={route} is_faded={shows_busiest and not @chosen.has(route)}/>
   }
 
-  // Routes that tie may be neighbours, and then there's only room for their numbers.
-  unit = if @chosen.size == 1 { " feathers" } else { "" }
-
-  for route in @chosen key (route.from, route.to) {
-    <text
-      class="load chart-label neon-{route.from}"
-      y="-24"
-      transform="translate({arch_between(route.from, route.to).at(0.5).text()})"
-    >
-      "{route.feathers.with_commas()}{unit}"
+  for label in labels_for(@chosen, books.piles_without([])) key (label.route.from, label.route.to) {
+    <text class="load chart-label neon-{label.route.from}" x={label.middle()} y={label.baseline()}>
+      {label.text}
     </text>
   }
 }

@@ -108,3 +108,11 @@ test "a tall pile doesn't hide the busiest route's label" {
   expect_labels_clear(tab)
   expect tab.texts(css(".load")) == [label] and tab.count(css(".stage .pile", text: pile)) == 1
 }
+
+// Of cases 0 to 99,999, these have the tallest pile, the highest lift of a label at each end of the
+// street, a long label beside the gauge, two tied routes of nearly one height, and three tied
+// routes.
+test "the labels of the most crowded weather maps are clear" {
+  set_time_limit(120s)
+  expect_labels_clear(open_tab("/?case={each(26277, 26871, 45440, 6518, 87290, 66226)}"))
+}

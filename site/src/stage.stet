@@ -58,7 +58,7 @@ pub view Stage(night: Night, cue: Cue) {
       <Skyline/>
       <MotherHolle cue={cue} culprit={night.culprit}/>
       <g class="routes">
-        <Arcs thrown={@scene.thrown} shows_busiest={cue.chapter == :morning}/>
+        <Arcs thrown={@scene.thrown} books={@scene.books} shows_busiest={cue.chapter == :morning}/>
         <Streaks airborne={@airborne} flown={@flown}/>
       </g>
       <Shops night={night} cue={cue} ledgers={@ledgers} airborne={@airborne} flown={@flown}/>

@@ -1,0 +1,69 @@
+// The labels of the weather map's lit routes, and where each one goes.
+import ./findings { Route }
+import ./layout { arch_between, pile_height, pile_x, roof_y }
+import ./record { Shop, all_shops }
+
+// A part of the picture, in whole units.
+pub data Area { left: Int, right: Int, top: Int, bottom: Int }
+
+pub data Label { route: Route, text: Text, area: Area }
+
+pub fn Label.middle(self) -> Int { (@area.left + @area.right) / 2 }
+pub fn Label.baseline(self) -> Int { @area.bottom - descent }
+
+// Words get the room that they need on a phone, where their type is largest.
+const ascent = 30
+const descent = 9
+
+fn area_of(text: Str, middle: Int, baseline: Int) -> Area {
+  reach = (15 * text.size + 12) / 2
+  Area {
+    left: middle - reach,
+    right: middle + reach,
+    top: baseline - ascent,
+    bottom: baseline + descent,
+  }
+}
+
+fn whole(units: F64) -> Int { units.round().to_int() else panic("it's in the picture") }
+
+// Each pile's bar and its count, as snow.stet draws them.
+fn snow_areas(piles: [Int]) -> List<Area> {
+  all_shops.filter(shop => piles[shop] > 0).flat_map(shop => pile_areas(shop, piles[shop]))
+}
+
+fn pile_areas(shop: Shop, feathers: Int) -> List<Area> {
+  (middle, top) = (whole(pile_x(shop)), whole(roof_y - pile_height(feathers)))
+  [
+    Area { left: middle - 41, right: middle + 41, top, bottom: whole(roof_y) },
+    area_of("{feathers}", middle, top - 12),
+  ]
+}
+
+spec fn are_apart(one: Area, other: Area) -> Bool {
+  one.right <= other.left
+    or other.right <= one.left
+    or one.bottom <= other.top
+    or other.bottom <= one.top
+}
+
+pub fn labels_for(lit: [Route], piles: [Int]) -> List<Label> {
+  claim is_permutation(result.map(label => label.route), lit)
+
+  // No label touches a pile, a pile's count or another label.
+  claim every label in result {
+    every area in snow_areas(piles) { are_apart(label.area, area) }
+  }
+
+  claim every later in 0..result.size {
+    every earlier in 0..later { are_apart(result[later].area, result[earlier].area) }
+  }
+
+  // Routes that tie may be neighbours, and then there's only room for their numbers.
+  unit = if lit.size == 1 { " feathers" } else { "" }
+  lit.map(route => {
+    text = "{route.feathers.with_commas()}{unit}"
+    crown = arch_between(route.from, route.to).at(0.5)
+    Label { route, text, area: area_of(text, whole(crown.x), whole(crown.y) - 24) }
+  })
+}
