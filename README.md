@@ -99,6 +99,10 @@ address. No proof rules out a panic or a hang.
   official total. The chart's "9 ft" line is at 4,320 feathers.
 
 **What the page shows can be seen.**
+- Proved: On the weather map each lit route has one label, and the room that's set aside for it is
+  clear of the room for the piles, their counts and the other routes' labels.
+- Only tested: The words and the piles keep inside that room. A label is inside the picture, by its
+  route and clear of the gauge's ticks. That's measured on the most crowded maps of cases 0 to 99,999.
 - Only tested: In a light or a dark high-contrast theme, the pictures' and the chart's words have a
   contrast of 4.5 or more, and their lines 3. The line-up has its seven colours, and shows which
   feather is picked. That's measured for case 1810, in Chromium's emulation of those themes.
@@ -128,6 +132,8 @@ address. No proof rules out a panic or a hang.
   The end of a caption that's still too tall shows as the reader scrolls on.
 - If routes tie for the busiest, as in case 27, the weather map lights and labels them all, and its
   caption names them all.
+- A label sits over the top of its route. If a pile or another label is in the way, it slides aside
+  or rises a little. It takes the room that it needs on a phone, so its place is the same in any window.
 - The piles on the roofs are drawn at a larger scale than the town hall's gauge.
 - The gauge's badge rides on the column, and waits at the top of the screen once the column has left
   it. A tick's label is left out while the badge would touch it.
@@ -153,8 +159,8 @@ address. No proof rules out a panic or a hang.
 
 - **The night:** `record`, `books`, `findings`, `cast`, `feuds` and `night`. The appeal's rules are
   in `retrial` and `ruling`, and `sums` gives the figures their depths.
-- **The telling:** `script`, `captions`, `diary`, `judgment`, `choice`, `depth`, `words`, `layout`
-  and `flight`. Like the files above, these have no vars or views.
+- **The telling:** `script`, `captions`, `diary`, `judgment`, `choice`, `depth`, `words`, `layout`,
+  `labels` and `flight`. Like the files above, these have no vars or views.
 - **The views:** `story` follows the scroll, `bookmark` keeps the reader's place, and `stage` draws
   the story's parts. Then come `tracer`, `appeal` with its `aftermath` and `timeline`, and `appendix`.
 

@@ -81,6 +81,7 @@ fn expect_labels_clear(tab: BrowserTab) {
     tab.resize(width, height)
     wait(50ms)
     picture = tab.bounding_box(css(".picture"))
+    shop = tab.bounding_box(css(".picture .neon-0 .wall"))
     others = tab.bounding_boxes(css(".picture :is(text:not(.load), .pile rect, .holle)"))
     labels = tab.bounding_boxes(css(".load"))
     lit = tab.bounding_boxes(css(".stage .arc:not(.faded) .core"))
@@ -91,7 +92,7 @@ fn expect_labels_clear(tab: BrowserTab) {
       expect lit.any(arc => {
         label.x < arc.x + arc.width
           and arc.x < label.x + label.width
-          and 0.0 <= arc.y - (label.y + label.height) < 2.5 * label.height
+          and 0.0 <= arc.y - (label.y + label.height) < shop.width / 2.0
       })
     }
   }

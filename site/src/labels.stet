@@ -1,6 +1,6 @@
 // The labels of the weather map's lit routes, and where each one goes.
 import ./findings { Route }
-import ./layout { arch_between, pile_height, pile_x, roof_y }
+import ./layout { Point, arch_between, pile_height, pile_x, roof_y }
 import ./record { Shop, all_shops }
 
 // A part of the picture, in whole units.
@@ -61,9 +61,50 @@ pub fn labels_for(lit: [Route], piles: [Int]) -> List<Label> {
 
   // Routes that tie may be neighbours, and then there's only room for their numbers.
   unit = if lit.size == 1 { " feathers" } else { "" }
-  lit.map(route => {
+  var obstacles = snow_areas(piles), placed = List<Label>()
+
+  // The lowest goes first, since a label can only be lifted.
+  in_turn = lit.sorted_by(route => -whole(crown(route).y))
+  for done, route in in_turn {
+    invariant placed.map(label => label.route) == in_turn[..done]
+    invariant obstacles == snow_areas(piles) + placed.map(label => label.area)
+
     text = "{route.feathers.with_commas()}{unit}"
-    crown = arch_between(route.from, route.to).at(0.5)
-    Label { route, text, area: area_of(text, whole(crown.x), whole(crown.y) - 24) }
-  })
+    usual = area_of(text, whole(crown(route).x), whole(crown(route).y) - 24)
+    area = nearest_clear(usual, obstacles)
+    obstacles.push(area)
+    placed.push(Label { route, text, area })
+  }
+
+  placed
+}
+
+fn crown(route: Route) -> Point { arch_between(route.from, route.to).at(0.5) }
+
+// This is enough to pass a pile, and still reach over the route.
+const longest_slide = 108
+
+// The gauge's ticks begin here.
+const right_limit = 844
+
+// A lift takes a label away from its route, so it counts for three times as much as a slide.
+fn nearest_clear(usual: Area, obstacles: [Area]) -> Area {
+  claim every obstacle in obstacles { are_apart(result, obstacle) }
+
+  var places = List<Area>()
+  for slide in max(-longest_slide, -usual.left)..=min(longest_slide, right_limit - usual.right) {
+    slid = Area { ..usual, left: usual.left + slide, right: usual.right + slide }
+    places.push(lifted_clear(slid, obstacles))
+  }
+
+  places.min_by(area => (area.left - usual.left).abs() + 3 * (usual.top - area.top))
+    else panic("a label is narrower than the street")
+}
+
+fn lifted_clear(area: Area, obstacles: [Area]) -> Area {
+  claim every obstacle in obstacles { are_apart(result, obstacle) }
+
+  in_line = obstacles.filter(other => other.left < area.right and area.left < other.right)
+  bottom = min(area.bottom, in_line.map(other => other.top).min() else area.bottom)
+  Area { ..area, top: bottom - (area.bottom - area.top), bottom }
 }
