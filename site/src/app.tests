@@ -118,6 +118,20 @@ test "the skip link is in sight when it has the focus, and Enter goes to the fea
   expect tab.bounding_box(css("#witnesses")).y.abs() < 1.0
 }
 
+test "whatever Tab or Shift+Tab reaches is in sight" {
+  set_time_limit(240s)
+  (width, height) = each((320, 568), (320, 256), (568, 320), (700, 600), (820, 1180), (1280, 800))
+  tab = open_blank_tab()
+  tab.resize(width, height)
+  tab.visit("/")
+  for (key, last) in [("tab", "Open another case"), ("shift+tab", "or skip to the feathers")] {
+    while not tab.is_focused(last) {
+      tab.press(key)
+      expect_focus_in_sight(tab, width, height)
+    }
+  }
+}
+
 test "a reader who does things at random can't break it" {
   set_time_limit(180s)
   open_tab("/").run_random_steps(25)
