@@ -106,6 +106,8 @@ address. No proof rules out a panic or a hang.
 - Only tested: In a light or a dark high-contrast theme, the pictures' and the chart's words have a
   contrast of 4.5 or more, and their lines 3. The line-up has its seven colours, and shows which
   feather is picked. That's measured for case 1810, in Chromium's emulation of those themes.
+- Only tested: Whatever Tab or Shift+Tab reaches is in the window, with nothing on top of it. The
+  diary and the appendix's table fill a window that they're too tall for.
 
 ## Decisions
 

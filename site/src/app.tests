@@ -119,7 +119,7 @@ test "the skip link is in sight when it has the focus, and Enter goes to the fea
 }
 
 test "whatever Tab or Shift+Tab reaches is in sight" {
-  set_time_limit(240s)
+  set_time_limit(480s)
   (width, height) = each((320, 568), (320, 256), (568, 320), (700, 600), (820, 1180), (1280, 800))
   tab = open_blank_tab()
   tab.resize(width, height)

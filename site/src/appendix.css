@@ -10,3 +10,6 @@
 h2 { font-size: 2rem; line-height: 1.1 }
 .balance { max-width: 42rem; margin-bottom: 0.75rem; color: var(--prose); font: 1.15rem / 1.5 var(--font-story) }
 strong { color: white }
+
+/* On a phone the table is sorted by a menu, which wouldn't otherwise show that it has the focus. */
+.appendix :global(select:focus-visible) { outline-color: var(--ring) }

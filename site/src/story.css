@@ -69,6 +69,7 @@ cite { color: var(--faint); font-size: 0.8rem; font-style: normal }
 @media (aspect-ratio < 1.15), (width < 50rem) and (aspect-ratio < 1.45) {
   .chapters { width: auto; max-width: 38rem; margin: 0 auto; padding: 0 0.75rem 25vh }
   .opening { min-height: calc(100svh - var(--upright-stage)); gap: 0.75rem; padding: 1rem 0.5rem }
+  .opening a { scroll-margin: calc(var(--upright-stage) + 1rem) 0 0.5rem }
   .caption { top: calc(var(--upright-stage) + 0.6rem); gap: 0.35rem; padding: 0.8rem 1rem }
   .body { line-height: 1.4 }
   blockquote p { font-size: 1rem }
