@@ -121,15 +121,13 @@ address. No proof rules out a panic or a hang.
   The first saving is how far the real night's depth drops with just that count taken off its total,
   and the second is the rest of the drop. So one count can have two depths, an inch apart.
 - The depth under the story's official total is the one on the gauge, until the audit takes the
-  gauge apart. From then on the gauge reads what's left in it, and the total keeps its own depth.
-  In the opening, the gauge has the town's report, and the sum is out of sight.
+  gauge apart. In the opening, the gauge has the town's report, and the sum is out of sight.
 - A recount is blamed on the shop that threw the feather, and not on the one that wrote it down.
 - A shovelful is counted when it lands. A caption gives the figures for the end of its chapter.
 - A pile's figure drops by a whole shovelful as the throw begins, though the feathers lift off over
   the first quarter of the round.
 - A reader who turns a phone, zooms or resizes the window stays at the same moment of the story, or
-  as far through the same section after it. Back from another case uses the browser's saved
-  distance, so it misses the place if the window's height has changed since.
+  as far through the same section after it.
 - In a small window the captions and the sum shrink, so that the sum and the street stay in sight.
   The end of a caption that's still too tall shows as the reader scrolls on.
 - If routes tie for the busiest, as in case 27, the weather map lights and labels them all, and its
@@ -149,13 +147,24 @@ address. No proof rules out a panic or a hang.
   joins the totals after each round with straight lines. A line across it at 4,320, labelled "9 ft",
   shows where the emergency was declared.
 - On a phone, the retrial's sum stays at the top of the screen while the reader is in the appeal.
-  All seven shovels fit below it, and they only pass under it as they're scrolled off the screen.
-- On a phone 320 wide, or one on its side, no depth wraps or touches another figure, and the story's
-  sum is clear of Mother Holle and the gauge's badge.
+  All seven shovels fit below it, in a window at least 320 high.
+- On a phone 320 wide, or one on its side, no depth of the sum or the savings wraps or touches another
+  figure, and the story's sum is clear of Mother Holle and the gauge's badge.
 - A case number that can't be read gives case 1810.
 - In a high-contrast theme the pictures, the chart and the line-up keep their own colours, on a plain
   night sky with no dawn. What a chapter dims is dimmed less, and the audit hides the piles and arcs.
 - With reduced motion, the drizzle stops and a picked feather doesn't play by itself.
+
+## Limits
+
+The owner has settled these, and they stay as they are.
+
+- From the audit on, the gauge reads what's left in it, and the official total keeps its own depth.
+- Shovels may scroll under the appeal's sum, and the seven needn't fit at once in a window under
+  320 high.
+- A caption's depth may wrap.
+- Back may miss the reader's place after the window's height has changed.
+- With type over 20 px on a phone 320 wide, the savings and the shovels' names may not fit.
 
 ## The code, in site/src
 
