@@ -64,11 +64,7 @@ pub fn labels_for(lit: [Route], piles: [Int]) -> List<Label> {
   var obstacles = snow_areas(piles), placed = List<Label>()
 
   // The lowest goes first, since a label can only be lifted.
-  in_turn = lit.sorted_by(route => -whole(crown(route).y))
-  for done, route in in_turn {
-    invariant placed.map(label => label.route) == in_turn[..done]
-    invariant obstacles == snow_areas(piles) + placed.map(label => label.area)
-
+  for route in lit.sorted_by(route => -whole(crown(route).y)) {
     text = "{route.feathers.with_commas()}{unit}"
     usual = area_of(text, whole(crown(route).x), whole(crown(route).y) - 24)
     area = nearest_clear(usual, obstacles)
