@@ -77,3 +77,13 @@ export async function withTab(steps) {
     rmSync(profile, { recursive: true, force: true, maxRetries: 5 })
   }
 }
+
+// This runs inside the page. It goes to the end of a chapter, as `read_to` in site/src/reader.tests
+// does, or else brings a part's bottom into the window.
+export async function scrollToPart(selector) {
+  const box = document.querySelector(selector).getBoundingClientRect()
+  const isChapter = selector.startsWith("#chapter")
+  scrollBy(0, isChapter ? box.y + 0.82 * box.height - 0.75 * innerHeight : box.bottom - innerHeight + 10)
+  for (let frame = 0; frame < 3; frame++) await new Promise(requestAnimationFrame)
+  for (const transition of document.getAnimations()) transition.finish()
+}

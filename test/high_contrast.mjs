@@ -1,7 +1,7 @@
 #!/usr/bin/env node
 // Looks at the built page in both high-contrast themes. It compares a picture of the window with one
 // that lacks the words or the lines, which gives the contrast of each with what's really behind it.
-import { withTab } from "./chromium.mjs"
+import { scrollToPart, withTab } from "./chromium.mjs"
 
 // The least contrasts are WCAG's. An arc is judged along its core, against what's behind all of it.
 const words = { marks: "text", erased: "text", paint: "fill", least: 4.5 }
@@ -15,14 +15,6 @@ const lines = {
 const shopColours = ["4fe3ff", "ffa53d", "ff5fa8", "8d9dff", "f5ee55", "4df5a6", "dc7dff"]
 
 // The functions from here to `look` run inside the page.
-
-async function scrollToPart(selector) {
-  const box = document.querySelector(selector).getBoundingClientRect()
-  const isChapter = selector.startsWith("#chapter")
-  scrollBy(0, isChapter ? box.y + 0.82 * box.height - 0.75 * innerHeight : box.bottom - innerHeight + 10)
-  for (let frame = 0; frame < 3; frame++) await new Promise(requestAnimationFrame)
-  for (const transition of document.getAnimations()) transition.finish()
-}
 
 function repaint(selector, paint, colour) {
   for (const mark of document.querySelectorAll(selector)) mark.style[paint] = colour

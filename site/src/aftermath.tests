@@ -1,5 +1,5 @@
 import test_tabs { BrowserTab, css, open_tab, wait }
-import ./reader { numbers }
+import ./reader { clock_in, numbers }
 
 with test_tabs
 
@@ -56,4 +56,13 @@ test "a pile of every feather fits in the picture, with its figure" {
       expect frame.x < box.x and box.x + box.width < frame.x + frame.width and frame.y < box.y
     }
   }
+}
+
+test "case 42 without the baker and the pawnshop has its ledgers, piles, time and savings" {
+  tab = open_tab("/?case=42&without=baker,pawnshop")
+  expect numbers(tab, ".aftermath .figure") == [34, 174, 270, 543, 331, 641, 308, 2301]
+  expect numbers(tab, ".aftermath .pile") == [34, 174, 73, 22]
+  expect clock_in(tab, ".aftermath") == "3:54"
+  expect numbers(tab, ".savings .amount") == [1408, 633, 2041]
+  expect tab.texts(css(".savings .depth")) == ["2 ft 11 in", "1 ft 4 in", "4 ft 3 in"]
 }

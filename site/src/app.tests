@@ -18,6 +18,20 @@ test "a mistyped case number gives the first case" {
   expect open_tab("/?case=snow").texts(css(".opening .kicker")) == ["Case no. 1810"]
 }
 
+test "the least case number has a night, and one that's too large to read gives the first case" {
+  tab = open_tab("/?case=-9223372036854775808")
+  expect tab.texts(css(".balance strong")) == ["4,371", "4,108", "263"]
+  expect tab.is_visible("It was the bookseller")
+  tab.visit("/?case=9223372036854775808")
+  expect tab.texts(css(".opening .kicker")) == ["Case no. 1810"]
+}
+
+test "a shop's name in the address is only read in lower case" {
+  tab = open_tab("/?case=42&without=Baker,barber")
+  expect tab.texts(css(".shovels :checked + span b")) == ["Barber’s shovel"]
+  expect tab.texts(css(".appeal .official .amount")) == ["2,079"]
+}
+
 test "/index.html takes a case and shovels, and keeps the reader's place and choice" {
   set_time_limit(120s)
   expect open_tab("/index.html").texts(css(".opening .kicker")) == ["Case no. 1810"]

@@ -16,3 +16,16 @@ pub fn numbers(tab: BrowserTab, selector: Str) -> List<Int> {
 
 // The real feathers, the gap and the official total.
 pub fn tally(tab: BrowserTab) -> List<Int> { numbers(tab, ".stage .tally .amount") }
+
+// The time that the hands of a picture's clock point to, as in "3:54".
+pub fn clock_in(tab: BrowserTab, picture: Str) -> Text {
+  hours = angle_of(tab, "{picture} .clock path:first-of-type") / 30.0
+  minutes = angle_of(tab, "{picture} .clock path:last-of-type") / 6.0
+  "{hours.floor().to_fixed(0)}:{minutes.round().to_int_clamped().zero_pad(2)}"
+}
+
+fn angle_of(tab: BrowserTab, hand: Str) -> F64 {
+  turn = tab.attribute(css(hand), "transform") else panic("it isn't turned")
+  degrees = turn.replace("rotate(", "").replace(")", "").to_float() else panic("not an angle")
+  degrees.floor_mod(360.0)
+}

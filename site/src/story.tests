@@ -252,3 +252,15 @@ test "a reload in the middle of the night leaves every feather where it was" {
   expect tally(tab) == [286, 0, 286] and tab.count(css(".stage .arc")) == 0
   expect numbers(tab, ".picture .pile") == [52, 40, 36, 36, 39, 47, 36]
 }
+
+test "a witness gives an excuse, the culprit gives a plea, and both are under oath" {
+  tab = open_tab("/?case=1817")
+  expect tab.texts(css("#chapter-pawnshop :is(h2, blockquote p, cite)")) == [
+    "The pawnshop has a loose sign",
+    "“It was the sign. In any case, those were loans.”",
+    "the pawnshop, under oath",
+  ]
+  expect tab.texts(css("#chapter-verdict :is(blockquote p, cite)"))
+    == ["“What would you give me for one sign, lightly used?”", "the pawnshop, under oath"]
+  expect tab.texts(css("#chapter-verdict strong")) == ["18 times", "719", "1 ft 6 in", "6 in"]
+}

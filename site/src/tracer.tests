@@ -1,4 +1,5 @@
 import test_tabs { BrowserTab, css, open_tab, wait }
+import ./reader { clock_in }
 
 with test_tabs
 
@@ -62,4 +63,14 @@ test "nothing plays by itself for a reader who wants less motion" {
   tab.click("Surprise me")
   tab.click("The one counted forty times")
   expect tab.value(slider) == "40" and tab.is_visible("Play")
+}
+
+test "a replay ends with only the shops that counted the feather lit, at the time of its last landing" {
+  tab = open_tab("/?case=42")
+  tab.click("Feather 65, counted three times")
+  wait(3s)
+  expect counts(tab) == "0× 0× 0× 1× 1× 1× 0× 3×" and clock_in(tab, ".trace") == "2:51"
+  expect tab.texts(css(".trace .shop:not(.unlit) .sign")) == ["TAILOR", "SPECS", "BOOKS"]
+  expect tab.texts(css(".statement p"))
+    == ["It was thrown twice, saw three roofs, and ended up on the optician’s."]
 }
