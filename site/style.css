@@ -20,7 +20,8 @@
   --font-sans: "Avenir Next", "Segoe UI", Helvetica, Arial, sans-serif;
 }
 
-/* A phone shrinks the pictures, so their labels start larger. */
+/* A phone shrinks the pictures, so their labels start larger. The room that's set aside for words in
+   labels.stet, and for the gauge's ticks in layout.stet, must match this size. */
 @media (width < 40rem) { :root { --chart-text: 29px } }
 
 /* The look's controls and table take the colours of the night. */
@@ -48,6 +49,7 @@ svg text { font-variant-numeric: tabular-nums }
   text-transform: uppercase;
 }
 
+/* labels.stet sets aside room for these words, and must match their size, weight and outline. */
 .chart-label {
   fill: currentColor;
   font-size: var(--chart-text);

@@ -1,6 +1,7 @@
 // The street on the morning after a retrial.
 import ./arcs { Arcs }
 import ./keepers { Keeper }
+import ./layout { view_box }
 import ./night { Night }
 import ./record { Shop, all_shops }
 import ./retrial { Retrial }
@@ -12,7 +13,7 @@ pub view Aftermath(night: Night, taken: [Shop], rerun: Retrial) {
   <div class="aftermath own-colours">
     // This is high enough for the longest arc, and for all of 350 feathers on one roof.
     <svg
-      viewBox="0 165 1000 635"
+      viewBox={view_box(top: 165)}
       preserveAspectRatio="xMidYMax meet"
       role="img"
       aria-label={description(night, taken, rerun)}

@@ -1,6 +1,6 @@
 .tube { fill: #ffffff0a; stroke: #ffffff30 }
 
-/* The outline keeps a tick readable against the dawn. */
+/* The outline keeps a tick readable against the dawn. Its size must match `tick_room` in layout.stet. */
 .tick {
   fill: var(--prose);
   font-size: calc(var(--chart-text) * 0.8);

@@ -2,11 +2,12 @@
 // each shop caused. In the audit, those slices go back to their shops.
 import ./books { Books }
 import ./depth { depth, feathers_per_foot }
-import ./layout { Point, between, eased, roof_y, shop_x, town_hall_x }
+import ./layout { Point, between, eased, gauge_width, roof_y, shop_x, town_hall_x }
 import ./record { Shop, shop_count }
 import ./script { Cue, phase }
 
-const width = 56.0
+// The column and its slices are drawn from their middles.
+const left_side = -gauge_width / 2.0
 
 // A foot is usually so tall that the column leaves the screen. The audit steps back to see it all.
 const usual_foot = 150.0
@@ -31,16 +32,16 @@ pub view Gauge(books: Books, cue: Cue, culprit: Shop, ceiling: F64) {
   live reading_y = max(@top - reading_margin, ceiling + reading_margin)
 
   <g class="gauge" transform="translate({town_hall_x} {roof_y})">
-    <rect class="tube" x={-width / 2.0} y={-9.2 * @foot} width={width} height={9.2 * @foot}/>
+    <rect class="tube" x={left_side} y={-9.2 * @foot} width={gauge_width} height={9.2 * @foot}/>
     for feet in 1..=9 {
       if (roof_y - F64(feet) * @foot - @reading_y).abs() < tick_clearance { continue }
-      <text class="tick" x={-width / 2.0} y={-F64(feet) * @foot}>"{feet} ft –"</text>
+      <text class="tick" x={left_side} y={-F64(feet) * @foot}>"{feet} ft –"</text>
     }
     <rect
       class="real"
-      x={-width / 2.0}
+      x={left_side}
       y={-@real_height}
-      width={width}
+      width={gauge_width}
       height={@real_height.to_fixed(1)}
     />
   </g>
@@ -79,7 +80,13 @@ view Slice(books: Books, shop: Shop, cue: Cue, per_feather: F64) {
     transform="translate({@base.text()})"
     opacity={1.0 - phase(cue.through(:sentence), 0.0, 0.1)}
   >
-    <rect class="share" x={-width / 2.0} y={-@height} width={width} height={@height.to_fixed(1)}/>
+    <rect
+      class="share"
+      x={left_side}
+      y={-@height}
+      width={gauge_width}
+      height={@height.to_fixed(1)}
+    />
     if slid(shop, cue) == 1.0 {
       <text class="chart-label" y={-@height - 10.0}>"+{@recounts.with_commas()}"</text>
     }

@@ -1,6 +1,8 @@
 // The labels of the weather map's lit routes, and where each one goes.
 import ./findings { Route }
-import ./layout { Point, arch_between, pile_height, pile_x, roof_y }
+import ./layout {
+  Point, arch_between, pile_count_lift, pile_height, pile_reach, pile_x, roof_y, ticks_left,
+}
 import ./record { Shop, all_shops }
 
 // A part of the picture, in whole units.
@@ -11,12 +13,15 @@ pub data Label { route: Route, text: Text, area: Area }
 pub fn Label.middle(self) -> Int { (@area.left + @area.right) / 2 }
 pub fn Label.baseline(self) -> Int { @area.bottom - descent }
 
-// Words get the room that they need on a phone, where their type is largest.
+// Words get the room that they need on a phone, where their type is largest. These must match
+// `.chart-label` in style.css, whose `--chart-text` is 29px there.
 const ascent = 30
 const descent = 9
+const character_width = 15
+const side_margin = 6
 
 fn area_of(text: Str, middle: Int, baseline: Int) -> Area {
-  reach = (15 * text.size + 12) / 2
+  reach = character_width * text.size / 2 + side_margin
   Area {
     left: middle - reach,
     right: middle + reach,
@@ -35,8 +40,8 @@ fn snow_areas(piles: [Int]) -> List<Area> {
 fn pile_areas(shop: Shop, feathers: Int) -> List<Area> {
   (middle, top) = (whole(pile_x(shop)), whole(roof_y - pile_height(feathers)))
   [
-    Area { left: middle - 41, right: middle + 41, top, bottom: whole(roof_y) },
-    area_of("{feathers}", middle, top - 12),
+    Area { left: middle - pile_reach, right: middle + pile_reach, top, bottom: whole(roof_y) },
+    area_of("{feathers}", middle, top - pile_count_lift),
   ]
 }
 
@@ -80,15 +85,13 @@ fn crown(route: Route) -> Point { arch_between(route.from, route.to).at(0.5) }
 // This is enough to pass a pile, and still reach over the route.
 const longest_slide = 108
 
-// The gauge's ticks begin here.
-const right_limit = 844
-
 // A lift takes a label away from its route, so it counts for three times as much as a slide.
 fn nearest_clear(usual: Area, obstacles: [Area]) -> Area {
   claim every obstacle in obstacles { are_apart(result, obstacle) }
 
+  room_to_right = whole(ticks_left) - usual.right
   var places = List<Area>()
-  for slide in max(-longest_slide, -usual.left)..=min(longest_slide, right_limit - usual.right) {
+  for slide in max(-longest_slide, -usual.left)..=min(longest_slide, room_to_right) {
     slid = Area { ..usual, left: usual.left + slide, right: usual.right + slide }
     places.push(lifted_clear(slid, obstacles))
   }

@@ -1,4 +1,4 @@
-// Where things go in the picture of the street, which is 1000 units wide and 800 high.
+// Where things go in the picture of the street, and how large they are, in the picture's own units.
 import ./record { Shop }
 
 pub data Point { x: F64 = 0.0, y: F64 = 0.0 }
@@ -6,9 +6,21 @@ pub Point is vector
 
 pub fn Point.text(self) -> Text { "{@x.to_fixed(1)} {@y.to_fixed(1)}" }
 
+pub const picture_width = 1000
+pub const picture_height = 800
+
+// An SVG's viewBox for the picture, with the sky above `top` left out.
+pub fn view_box(top: Int = 0) -> Text { "0 {top} {picture_width} {picture_height - top}" }
+
 // The roofs are level, so that the piles on them can be read as a bar chart.
 pub const roof_y = 590.0
 pub const town_hall_x = 922.0
+
+// The gauge stands on the middle of the town hall, and its ticks' labels are to its left. Their
+// room must match `.tick` in gauge.css, at the size that it has on a phone.
+pub const gauge_width = 56.0
+const tick_room = 50.0
+pub const ticks_left = town_hall_x - gauge_width / 2.0 - tick_room
 
 pub fn shop_x(shop: Shop) -> F64 { 74.0 + 120.0 * F64(shop) }
 
@@ -24,6 +36,10 @@ pub fn eased(share: F64) -> F64 { share * share * (3.0 - 2.0 * share) }
 
 const feathers_per_row = 8
 const row_height = 8.0
+
+// A pile's bar reaches this far to each side of its middle, and its count stands this far above it.
+pub const pile_reach = 41
+pub const pile_count_lift = 12
 
 // A pile stands to the right of its roof's middle, which leaves room for the shopkeeper.
 pub fn pile_x(shop: Shop) -> F64 { shop_x(shop) + 14.0 }

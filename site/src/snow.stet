@@ -1,7 +1,7 @@
 // The real snow: one shape for each feather, and a bar behind each pile.
 import ./books { Books, replay }
 import ./flight { Pose, perches }
-import ./layout { pile_height, pile_x, roof_y }
+import ./layout { pile_count_lift, pile_height, pile_reach, pile_x, roof_y }
 import ./night { Night }
 import ./record { Throw, shop_count }
 import ./script { Cue, Scene }
@@ -54,8 +54,8 @@ pub view Piles(books: Books, airborne: [Throw]) {
     feathers = @piles[shop]
     if feathers == 0 { continue }
     <g class="pile" transform="translate({pile_x(shop)} {roof_y - pile_height(feathers)})">
-      <rect x="-41" width="82" height={pile_height(feathers)} rx="3"/>
-      <text class="chart-label" y="-12">"{feathers}"</text>
+      <rect x={-pile_reach} width={2 * pile_reach} height={pile_height(feathers)} rx="3"/>
+      <text class="chart-label" y={-pile_count_lift}>"{feathers}"</text>
     </g>
   }
 }

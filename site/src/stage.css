@@ -11,12 +11,13 @@
 }
 
 /* The sum is no wider than the picture, which keeps it clear of the gauge and its badge. At this
-   width it leaves the picture 77% of the stage's height, or more. */
+   width it leaves the picture 77% of the stage's height, or more. stage.stet sets --picture-aspect,
+   which is the picture's width over its height. */
 .totals {
   position: relative;
   z-index: 1;
   justify-self: center;
-  width: min(100%, var(--stage-height) * 0.77 * 1.25);
+  width: min(100%, var(--stage-height) * 0.77 * var(--picture-aspect));
   container-type: inline-size;
 }
 

@@ -5,6 +5,7 @@ import ./books { Books }
 import ./gauge { Gauge }
 import ./holle { MotherHolle }
 import ./keepers { Keeper, swing }
+import ./layout { picture_height, picture_width, view_box }
 import ./night { Night }
 import ./record { Throw, shop_count }
 import ./script { Cue, scene_after }
@@ -41,7 +42,7 @@ pub view Stage(night: Night, cue: Cue) {
   <div class="stage own-colours at-{cue.chapter.name}">
     <div class="dawn" style.opacity={cue.daylight()}></div>
     <div class="drizzle"></div>
-    <div class="totals">
+    <div class="totals" style.--picture-aspect={F64(picture_width) / F64(picture_height)}>
       <Tally
         books={@scene.books}
         feathers={night.record.falls.size}
@@ -50,7 +51,7 @@ pub view Stage(night: Night, cue: Cue) {
     </div>
     <svg
       class="picture"
-      viewBox="0 0 1000 800"
+      viewBox={view_box()}
       preserveAspectRatio="xMidYMax meet"
       role="img"
       aria-label="The roofs of {night.street_name}"
@@ -85,8 +86,8 @@ pub view Stage(night: Night, cue: Cue) {
 // window decides how much sky there is above it.
 fn find_ceiling() -> F64? {
   (stage, picture) = (try page.rect(".stage"), try page.rect(".picture"))
-  scale = min(picture.width / 1000.0, picture.height / 800.0)
-  if scale > 0.0 { 800.0 - stage.height / scale } else { none }
+  scale = min(picture.width / F64(picture_width), picture.height / F64(picture_height))
+  if scale > 0.0 { F64(picture_height) - stage.height / scale } else { none }
 }
 
 view Shops(night: Night, cue: Cue, ledgers: Books, airborne: [Throw], flown: F64) {

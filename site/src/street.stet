@@ -1,8 +1,14 @@
 // The row of neon shops, with the town hall at its end.
 import icons { Icon }
 import ./cast { Trade }
-import ./layout { roof_y, scatter, shop_x, town_hall_x }
+import ./layout { picture_height, roof_y, scatter, shop_x, town_hall_x }
 import ./record { Shop }
+
+// These are measured down from the roofs. A figure's unit and the legend share one line.
+const wall_height = 146.0
+const unit_baseline = 199.0
+
+const pavement_y = roof_y + wall_height
 
 table emblem(trade: Trade) -> icons.Drawing {
   :baker      => icons.croissant
@@ -31,7 +37,13 @@ pub view Skyline() {
         }
       </g>
     }
-    <rect class="pavement" x="-1700" y="736" width="4000" height="64"/>
+    <rect
+      class="pavement"
+      x="-1700"
+      y={pavement_y}
+      width="4000"
+      height={F64(picture_height) - pavement_y}
+    />
   </g>
 }
 
@@ -46,7 +58,7 @@ pub view Shopfront(
   is_disarmed: Bool = false,
 ) {
   <g class="shop neon-{shop}" class.unlit={is_dark} transform="translate({shop_x(shop)} {roof_y})">
-    <rect class="wall" x="-57" width="114" height="146"/>
+    <rect class="wall" x="-57" width="114" height={wall_height}/>
     <rect class="ledge" x="-59" width="118" height="5" rx="2"/>
     <g class="lights">
       <ellipse class="puddle" cy="152" rx="56" ry="9"/>
@@ -80,7 +92,7 @@ pub view Shopfront(
 // `minutes` is the time on its clock, counted from noon.
 pub view TownHall(minutes: F64, figure: Str, unit: Str) {
   <g class="town-hall" transform="translate({town_hall_x} {roof_y})">
-    <rect class="wall" x="-62" width="124" height="146"/>
+    <rect class="wall" x="-62" width="124" height={wall_height}/>
     <rect class="ledge" x="-64" width="128" height="5" rx="2"/>
     <g class="clock" transform="translate(0 38)">
       <circle r="25"/>
@@ -97,10 +109,10 @@ pub view TownHall(minutes: F64, figure: Str, unit: Str) {
 
 // On a phone there's no room for a unit under each shop's figure, so this line serves them all.
 pub view Legend(text: Str) {
-  <text class="legend" x={shop_x(3)} y={roof_y + 199.0}>{text}</text>
+  <text class="legend" x={shop_x(3)} y={roof_y + unit_baseline}>{text}</text>
 }
 
 view Figure(figure: Str, unit: Str) {
   <text class="figure" y="181">{figure}</text>
-  <text class="unit" y="199">{unit}</text>
+  <text class="unit" y={unit_baseline}>{unit}</text>
 }

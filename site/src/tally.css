@@ -7,6 +7,8 @@
   justify-content: center;
   gap: 0;
   margin: 0;
+
+  /* The share on the right is the gauge's. It must match what lies beyond `ticks_left` in layout.stet. */
   padding: calc(var(--size) * 0.4) 15.5% 0 0;
   text-align: center;
   white-space: nowrap;

@@ -1,7 +1,7 @@
 // A replay of one feather's night, which draws an arc for each of its flights.
 import ./books { Arrival }
 import ./diary { Entry }
-import ./layout { Arch, Point, arch_between, pile_x, roof_y }
+import ./layout { Arch, Point, arch_between, pile_x, roof_y, view_box }
 import ./night { Night }
 import ./record { shop_count }
 import ./script { phase }
@@ -16,7 +16,7 @@ pub view Trace(night: Night, trail: [Arrival], entries: [Entry], played: F64) {
   <div class="trace own-colours">
     <p class="now"><time>{entries[@stop].time}</time>" {entries[@stop].text}"</p>
     <svg
-      viewBox="0 310 1000 490"
+      viewBox={view_box(top: 310)}
       preserveAspectRatio="xMidYMax meet"
       role="img"
       aria-label="The feather’s flights"
