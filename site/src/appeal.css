@@ -53,11 +53,11 @@ dl div { display: flex; align-items: baseline; padding: 0.2rem 0 }
 dt { flex: 1; color: inherit; font: inherit }
 
 /* A figure's room is fixed, so that a choice never rewraps a line and moves the page. */
-dd { flex: 0 0 4rem; margin: 0; color: white; font: 700 1.05rem var(--font-sans); text-align: right; white-space: nowrap }
-.depth { min-width: 0; margin-left: 0.25rem; color: inherit; font-size: 0.85rem; font-weight: 400 }
-.addend .amount::before { content: "+ "; color: var(--faint); font-weight: 300 }
+dl :global(dd) { flex: 0 0 4rem; margin: 0; color: white; font: 700 1.05rem var(--font-sans); text-align: right; white-space: nowrap }
+dl :global(.depth) { min-width: 0; margin-left: 0.25rem; color: inherit; font-size: 0.85rem; font-weight: 400 }
+.addend :global(.amount)::before { content: "+ "; color: var(--faint); font-weight: 300 }
 .saved { border-top: 1px solid var(--faint) }
-.saved :is(dt, dd) { color: var(--official); font-weight: 700 }
+.saved dt, .saved :global(dd) { color: var(--official); font-weight: 700 }
 
 .ruling {
   grid-area: ruling;

@@ -1,15 +1,15 @@
 // The appeal, where the reader confiscates shovels and sees the same night without them.
 import router
 import ./aftermath { Aftermath }
+import ./amount { Amount }
 import ./choice
-import ./depth { feet_and_inches }
 import ./judgment { pronounce }
 import ./night { Night }
 import ./record { Shop, all_shops }
 import ./retrial { Retrial, retry }
 import ./ruling { rule_on }
 import ./story { Highlighted }
-import ./sums { Figure }
+import ./sums { Savings }
 import ./tally { Tally }
 import ./timeline { Timeline }
 import ./words { capitalized, times }
@@ -50,7 +50,7 @@ pub view Appeal(night: Night, path: Str, without: Str) {
       savings={@decision.savings}
       on.pick={take_or_return(value)}
     />
-    <Savings night={night} rerun={@rerun}/>
+    <SavingsSum night={night} rerun={@rerun}/>
     <Timeline night={night} retried={@rerun.throws}/>
     <div class="ruling">
       <p class="kicker">"The ruling"</p>
@@ -60,8 +60,8 @@ pub view Appeal(night: Night, path: Str, without: Str) {
   </section>
 }
 
-view Savings(night: Night, rerun: Retrial) {
-  live savings = sums.Savings(rerun)
+view SavingsSum(night: Night, rerun: Retrial) {
+  live savings = Savings(rerun)
   live before = night.morning.trails[night.star].size
   live after = rerun.morning.trails[night.star].size
 
@@ -69,15 +69,15 @@ view Savings(night: Night, rerun: Retrial) {
     <dl>
       <div>
         <dt>"What the confiscated shovels really threw"</dt>
-        <Saving figure={@savings.confiscated}/>
+        <Amount snow={@savings.confiscated}/>
       </div>
       <div class="addend">
         <dt>"What the others ran short of"</dt>
-        <Saving figure={@savings.shortfall}/>
+        <Amount snow={@savings.shortfall}/>
       </div>
       <div class="saved">
         <dt>"Entries saved"</dt>
-        <Saving figure={@savings.saved}/>
+        <Amount snow={@savings.saved}/>
       </div>
     </dl>
     <p>"Feather {night.star + 1} was counted {times(@before)}."</p>
@@ -86,11 +86,6 @@ view Savings(night: Night, rerun: Retrial) {
       <strong>{times(@after)}</strong>"."
     </p>
   </div>
-}
-
-view Saving(figure: Figure) {
-  <dd class="amount">{figure.count.with_commas()}</dd>
-  <dd class="depth">{feet_and_inches(figure.inches)}</dd>
 }
 
 view Shovels(night: Night, taken: [Shop], savings: [Int], on.pick: Shop) {

@@ -114,13 +114,13 @@ test "on a phone each saving's depth fits beside its count, and is the smaller f
     wait(50ms)
     total = tab.bounding_box(css(".saved .amount"))
     for row in 1..=3 {
-      figure = ".savings dl > :nth-child({row})"
+      line = ".savings dl > :nth-child({row})"
       (count, box) =
-        (tab.bounding_box(css("{figure} .amount")), tab.bounding_box(css("{figure} .depth")))
+        (tab.bounding_box(css("{line} .amount")), tab.bounding_box(css("{line} .depth")))
       expect count.x + count.width == total.x + total.width
       expect count.x + count.width < box.x and box.x + box.width <= F64(width)
       expect count.y < box.y and box.y + box.height <= count.y + count.height
-      expect not tab.overflows_horizontally(css("{figure} .depth"))
+      expect not tab.overflows_horizontally(css("{line} .depth"))
     }
   }
 }

@@ -1,7 +1,7 @@
 // Who throws at whom, and when.
 import random { Rng }
 import ./cast { Trade, ring_trades }
-import ./record { Shop, Throw, are_apart, held_by, is_orderly, never_overdraws, shop_count }
+import ./record { Shop, Throw, share_no_shop, held_by, is_orderly, never_overdraws, shop_count }
 
 // Two shops that throw at each other. Whichever has more snow takes the next turn.
 pub data Duel { shops: (Shop, Shop), grievance: Text, first_round: Int }
@@ -29,13 +29,13 @@ pub fn Feuds.new(
 // No shop has two quarrels at once.
 spec fn never_clash(ring: [Shop], duels: [Duel], brawls: [List<(Shop, Shop)>]) -> Bool {
   duels.all(duel => not ring.has(duel.shops.0) and not ring.has(duel.shops.1))
-    and are_all_apart(duels.map(duel => duel.shops))
-    and brawls.all(pairs => are_all_apart(pairs))
+    and no_two_share_a_shop(duels.map(duel => duel.shops))
+    and brawls.all(pairs => no_two_share_a_shop(pairs))
 }
 
-spec fn are_all_apart(pairs: [(Shop, Shop)]) -> Bool {
+spec fn no_two_share_a_shop(pairs: [(Shop, Shop)]) -> Bool {
   every later in 0..pairs.size {
-    every earlier in 0..later { are_apart(pairs[earlier], pairs[later]) }
+    every earlier in 0..later { share_no_shop(pairs[earlier], pairs[later]) }
   }
 }
 
@@ -61,7 +61,7 @@ fn shuffled_shops(edit rng: Rng) -> List<Shop> {
 }
 
 fn pair_off(edit rng: Rng) -> List<(Shop, Shop)> {
-  claim are_all_apart(result)
+  claim no_two_share_a_shop(result)
 
   shops = shuffled_shops(edit rng)
   List.filled_by(shop_count / 2, at => (shops[2 * at], shops[2 * at + 1]))
@@ -106,7 +106,7 @@ pub fn Feuds.fight(self, edit rng: Rng, falls: [Shop], limit: Int) -> List<Throw
       invariant every throw in throws {
         throw.round < round
           or (throw.round == round
-            and every next in done..aims.size { are_apart((throw.from, throw.to), aims[next]) })
+            and every next in done..aims.size { share_no_shop((throw.from, throw.to), aims[next]) })
       }
 
       if piles[from] == 0 { continue }
@@ -123,7 +123,7 @@ pub fn Feuds.fight(self, edit rng: Rng, falls: [Shop], limit: Int) -> List<Throw
 // Each thrower in a round, with their target. No shop comes up twice, which is what lets a round's
 // shovelfuls fly together.
 fn Feuds.aims(self, edit rng: Rng, round: Int, piles: [Int]) -> List<(Shop, Shop)> {
-  claim are_all_apart(result)
+  claim no_two_share_a_shop(result)
 
   if round >= @brawl_round {
     // A fixed rotation could fall in step with the ring, and leave all the snow on a roof whose

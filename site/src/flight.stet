@@ -1,7 +1,7 @@
 // Where each feather is drawn, as it falls, lies and flies.
 import math { pi }
 import ./books { Books }
-import ./layout { Arch, Point, arch_between, between, place_in_pile, scatter }
+import ./layout { Arch, Point, arch_between, blend, place_in_pile, scatter }
 import ./record { Shop, shop_count }
 import ./script { first_landing, phase }
 
@@ -60,8 +60,8 @@ pub fn falling(feather: Int, feathers: Int, perch: Perch, shake: F64) -> Pose {
   puff = 110.0 * scatter(feather, 6) * (spread * pi).sin()
   Pose {
     place: Point {
-      x: between(start, perch.place, spread).x + 30.0 * sway,
-      y: between(start, perch.place, fallen).y - puff,
+      x: blend(start, perch.place, spread).x + 30.0 * sway,
+      y: blend(start, perch.place, fallen).y - puff,
     },
     degrees: resting(feather, perch.place).degrees - 60.0 * sway,
     scale: phase(fallen, 0.0, 0.03) + 0.5 * (fallen * pi).sin(),
@@ -76,7 +76,7 @@ pub fn flying(feather: Int, from: Perch, to: Perch, flown: F64) -> Pose {
   if from.shop == to.shop or share == 0.0 { return resting(feather, from.place) }
 
   route = arch_between(from.shop, to.shop)
-  rise = max(40.0, between(from.place, to.place, 0.5).y - route.at(0.5).y)
+  rise = max(40.0, blend(from.place, to.place, 0.5).y - route.at(0.5).y)
   path = Arch { start: from.place, end: to.place, rise: rise + 44.0 * scatter(feather, 8) - 22.0 }
   Pose {
     place: path.at(share),

@@ -2,7 +2,7 @@
 // each shop caused. In the audit, those slices go back to their shops.
 import ./books { Books }
 import ./depth { depth, feathers_per_foot }
-import ./layout { Point, between, eased, gauge_width, roof_y, shop_x, town_hall_x }
+import ./layout { Point, blend, eased, gauge_width, roof_y, shop_x, town_hall_x }
 import ./record { Shop, shop_count }
 import ./script { Cue, phase }
 
@@ -69,7 +69,7 @@ view Slice(books: Books, shop: Shop, cue: Cue, per_feather: F64) {
   live height = F64(@recounts) * per_feather
   live below = books.real_total() + books.accounts[..shop].sum(account => account.thrown)
   live bottom = roof_y - F64(@below) * per_feather * (1.0 - settled(cue))
-  live base = between(
+  live base = blend(
     Point { x: town_hall_x, y: @bottom },
     Point { x: shop_x(shop), y: @bottom },
     eased(slid(shop, cue)),

@@ -1,6 +1,6 @@
 // Mother Holle on her cloud.
 import math { pi }
-import ./layout { Point, between, eased }
+import ./layout { Point, blend, eased }
 import ./record { Shop }
 import ./script { Cue, phase }
 import ./sentence { pouring_place }
@@ -17,8 +17,7 @@ pub view MotherHolle(cue: Cue, culprit: Shop) {
   live swing = phase(cue.through(:shake), 0.0, 0.26)
   live retired = eased(cue.through(:survey))
   live returned = eased(phase(cue.through(:sentence), 0.0, 0.13))
-  live place =
-    between(between(centre_stage, backstage, @retired), pouring_place(culprit), @returned)
+  live place = blend(blend(centre_stage, backstage, @retired), pouring_place(culprit), @returned)
 
   <g
     class="holle"

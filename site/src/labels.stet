@@ -45,7 +45,7 @@ fn pile_areas(shop: Shop, feathers: Int) -> List<Area> {
   ]
 }
 
-spec fn are_apart(one: Area, other: Area) -> Bool {
+spec fn do_not_overlap(one: Area, other: Area) -> Bool {
   one.right <= other.left
     or other.right <= one.left
     or one.bottom <= other.top
@@ -57,11 +57,11 @@ pub fn labels_for(lit: [Route], piles: [Int]) -> List<Label> {
 
   // No label touches a pile, a pile's count or another label.
   claim every label in result {
-    every area in snow_areas(piles) { are_apart(label.area, area) }
+    every area in snow_areas(piles) { do_not_overlap(label.area, area) }
   }
 
   claim every later in 0..result.size {
-    every earlier in 0..later { are_apart(result[later].area, result[earlier].area) }
+    every earlier in 0..later { do_not_overlap(result[later].area, result[earlier].area) }
   }
 
   // Routes that tie may be neighbours, and then there's only room for their numbers.
@@ -87,7 +87,7 @@ const longest_slide = 108
 
 // A lift takes a label away from its route, so it counts for three times as much as a slide.
 fn nearest_clear(usual: Area, obstacles: [Area]) -> Area {
-  claim every obstacle in obstacles { are_apart(result, obstacle) }
+  claim every obstacle in obstacles { do_not_overlap(result, obstacle) }
 
   room_to_right = whole(ticks_left) - usual.right
   var places = List<Area>()
@@ -101,7 +101,7 @@ fn nearest_clear(usual: Area, obstacles: [Area]) -> Area {
 }
 
 fn lifted_clear(area: Area, obstacles: [Area]) -> Area {
-  claim every obstacle in obstacles { are_apart(result, obstacle) }
+  claim every obstacle in obstacles { do_not_overlap(result, obstacle) }
 
   in_line = obstacles.filter(other => other.left < area.right and area.left < other.right)
   bottom = min(area.bottom, in_line.map(other => other.top).min() else area.bottom)

@@ -29,7 +29,8 @@ pub fn scatter(index: Int, salt: Int) -> F64 {
   (F64(index * 127 + salt * 311).sin() * 43758.5453).floor_mod(1.0)
 }
 
-pub fn between(start: Point, end: Point, share: F64) -> Point { start + (end - start) * share }
+// The point that lies `share` of the way from `start` to `end`.
+pub fn blend(start: Point, end: Point, share: F64) -> Point { start + (end - start) * share }
 
 // Starts and ends gently, as `share` goes from 0 to 1.
 pub fn eased(share: F64) -> F64 { share * share * (3.0 - 2.0 * share) }
@@ -67,7 +68,7 @@ pub fn arch_between(from: Shop, to: Shop) -> Arch {
 
 // The point at `share` of the cubic curve that `path` draws.
 pub fn Arch.at(self, share: F64) -> Point {
-  between(@start, @end, eased(share)) - Point { y: 4.0 * @rise * share * (1.0 - share) }
+  blend(@start, @end, eased(share)) - Point { y: 4.0 * @rise * share * (1.0 - share) }
 }
 
 pub fn Arch.path(self) -> Text {

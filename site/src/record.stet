@@ -32,12 +32,12 @@ pub spec fn is_orderly(throws: [Throw]) -> Bool {
       earlier = throws[before]
       earlier.round < later.round
         or (earlier.round == later.round
-          and are_apart((earlier.from, earlier.to), (later.from, later.to)))
+          and share_no_shop((earlier.from, earlier.to), (later.from, later.to)))
     }
   }
 }
 
-pub spec fn are_apart(one: (Shop, Shop), other: (Shop, Shop)) -> Bool {
+pub spec fn share_no_shop(one: (Shop, Shop), other: (Shop, Shop)) -> Bool {
   one.0 != other.0 and one.0 != other.1 and one.1 != other.0 and one.1 != other.1
 }
 

@@ -1,11 +1,11 @@
 import ./night { invent }
 
-// The culprit, each shop that saves `figure`, and the shops that the ruling names.
-fn hearing(seed: Int, figure: Int) -> (Text, Set<Text>, Set<Text>) {
+// The culprit, each shop that saves `saving`, and the shops that the ruling names.
+fn hearing(seed: Int, saving: Int) -> (Text, Set<Text>, Set<Text>) {
   case = invent(seed)
   ruling = rule_on(case.record, case.culprit)
-  expect ruling.savings.max() == figure
-  savers = all_shops.filter(shop => ruling.savings[shop] == figure)
+  expect ruling.savings.max() == saving
+  savers = all_shops.filter(shop => ruling.savings[shop] == saving)
   (
     case.name(case.culprit),
     Set.of(savers.map(shop => case.name(shop))),

@@ -85,7 +85,7 @@ pub view Shopfront(
         <text y="20">{trade.tool().upper_ascii()}</text>
       </g>
     }
-    <Figure figure={figure} unit={unit}/>
+    <DoorFigure figure={figure} unit={unit}/>
   </g>
 }
 
@@ -103,7 +103,7 @@ pub view TownHall(minutes: F64, figure: Str, unit: Str) {
     for column in 0..5 {
       <rect class="ledge" x={column * 23 - 51} y="96" width="10" height="50"/>
     }
-    <Figure figure={figure} unit={unit}/>
+    <DoorFigure figure={figure} unit={unit}/>
   </g>
 }
 
@@ -112,7 +112,7 @@ pub view Legend(text: Str) {
   <text class="legend" x={shop_x(3)} y={roof_y + unit_baseline}>{text}</text>
 }
 
-view Figure(figure: Str, unit: Str) {
+view DoorFigure(figure: Str, unit: Str) {
   <text class="figure" y="181">{figure}</text>
   <text class="unit" y={unit_baseline}>{unit}</text>
 }

@@ -3,20 +3,20 @@
 import ./depth { inches_of }
 import ./retrial { Retrial }
 
-pub type Figure { pub readonly count: Int, pub readonly inches: Int }
+pub type CountAndDepth { pub readonly count: Int, pub readonly inches: Int }
   // A depth is less than an inch from its count, so a count of 0 is 0 inches.
   claim @count >= 0 and @inches >= 0 and -40 < 40 * @inches - @count < 40
 
-fn between(lower: Size, higher: Size) -> Figure {
+fn between_readings(lower: Size, higher: Size) -> CountAndDepth {
   require lower <= higher
 
-  Figure { count: higher - lower, inches: inches_of(higher) - inches_of(lower) }
+  CountAndDepth { count: higher - lower, inches: inches_of(higher) - inches_of(lower) }
 }
 
 pub type Sum {
-  pub readonly real: Figure,
-  pub readonly gap: Figure,  // What's yet to land, or else what was counted again.
-  pub readonly official: Figure,
+  pub readonly real: CountAndDepth,
+  pub readonly gap: CountAndDepth,  // What's yet to land, or else what was counted again.
+  pub readonly official: CountAndDepth,
 }
   // It adds up in feathers and in inches.
   claim if @is_falling() {
@@ -34,36 +34,37 @@ pub fn Sum.new(feathers: Size, official: Size) -> Sum {
   claim result.official.count == official and result.official.inches == official / 40
 
   Sum {
-    real: between(0, feathers),
-    gap: between(min(feathers, official), max(feathers, official)),
-    official: between(0, official),
+    real: between_readings(0, feathers),
+    gap: between_readings(min(feathers, official), max(feathers, official)),
+    official: between_readings(0, official),
   }
 }
 
 pub type Savings {
-  pub readonly confiscated: Figure,
-  pub readonly shortfall: Figure,
-  pub readonly saved: Figure,
+  pub readonly confiscated: CountAndDepth,
+  pub readonly shortfall: CountAndDepth,
+  pub readonly saved: CountAndDepth,
 }
   // They add up in feathers and in inches.
   claim @confiscated.count + @shortfall.count == @saved.count
   claim @confiscated.inches + @shortfall.inches == @saved.inches
 
 pub fn Savings.new(rerun: Retrial) -> Savings {
-  spec after = rerun.morning.official_total()
-  spec before = after + rerun.confiscated + rerun.shortfall
+  // The claims work out the two nights' official totals for themselves, apart from the code.
+  spec retried_total = rerun.morning.official_total()
+  spec first_total = retried_total + rerun.confiscated + rerun.shortfall
   claim result.confiscated.count == rerun.confiscated and result.shortfall.count == rerun.shortfall
-  claim result.confiscated.inches == before / 40 - (before - rerun.confiscated) / 40
+  claim result.confiscated.inches == first_total / 40 - (first_total - rerun.confiscated) / 40
 
   // The depth saved is the fall in the official depth.
-  claim result.saved.inches == before / 40 - after / 40
+  claim result.saved.inches == first_total / 40 - retried_total / 40
 
   retried_total = rerun.morning.official_total()
   first_total = retried_total + rerun.saved()
   partway = first_total - rerun.confiscated
   Savings {
-    confiscated: between(partway, first_total),
-    shortfall: between(retried_total, partway),
-    saved: between(retried_total, first_total),
+    confiscated: between_readings(partway, first_total),
+    shortfall: between_readings(retried_total, partway),
+    saved: between_readings(retried_total, first_total),
   }
 }

@@ -14,10 +14,10 @@
   white-space: nowrap;
 }
 
-dt, dd { margin: 0; color: var(--faint); font-size: max(0.72 * var(--unit), var(--size) * 0.32); line-height: 1.3 }
+dt, dl :global(dd) { margin: 0; color: var(--faint); font-size: max(0.72 * var(--unit), var(--size) * 0.32); line-height: 1.3 }
 dt { font-weight: 600 }
 
-.amount {
+dl :global(.amount) {
   position: relative;
   color: var(--snow);
   font-size: var(--size);
@@ -26,12 +26,12 @@ dt { font-weight: 600 }
   line-height: 1.15;
 }
 
-.depth { color: var(--snow); font-size: max(0.85 * var(--unit), var(--size) * 0.42); font-weight: 600; line-height: 1.2 }
+dl :global(.depth) { color: var(--snow); font-size: max(0.85 * var(--unit), var(--size) * 0.42); font-weight: 600; line-height: 1.2 }
 
-.official dd { color: var(--official) }
-.official .amount { text-shadow: 0 0 0.6em #ffa53d99 }
+.official :global(dd) { color: var(--official) }
+.official :global(.amount) { text-shadow: 0 0 0.6em #ffa53d99 }
 
-.amount::before { position: absolute; left: 0; translate: -50%; color: var(--faint); font-weight: 300 }
-.gap .amount::before { content: "+" }
-.minus .amount::before { content: "−" }
-.official .amount::before { content: "=" }
+dl :global(.amount)::before { position: absolute; left: 0; translate: -50%; color: var(--faint); font-weight: 300 }
+.gap :global(.amount)::before { content: "+" }
+.minus :global(.amount)::before { content: "−" }
+.official :global(.amount)::before { content: "=" }

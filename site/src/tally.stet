@@ -1,7 +1,7 @@
 // The running sum above the picture.
+import ./amount { Amount }
 import ./books { Books }
-import ./depth { feet_and_inches }
-import ./sums { Figure, Sum }
+import ./sums { Sum }
 
 // `feathers` is how many the quilt let go, including any that haven't landed.
 pub view Tally(books: Books, feathers: Int, shovelfuls: Int) {
@@ -10,30 +10,25 @@ pub view Tally(books: Books, feathers: Int, shovelfuls: Int) {
   <dl class="tally">
     <div class="real">
       <dt>"Real feathers"</dt>
-      <Amount figure={@sum.real}/>
+      <Amount snow={@sum.real}/>
       <dd>"from one shake"</dd>
     </div>
     if @sum.is_falling() {
       <div class="gap minus">
         <dt>"Yet to land"</dt>
-        <Amount figure={@sum.gap}/>
+        <Amount snow={@sum.gap}/>
         <dd>"in no ledger"</dd>
       </div>
     } else {
       <div class="gap">
         <dt>"Counted again"</dt>
-        <Amount figure={@sum.gap}/>
+        <Amount snow={@sum.gap}/>
         <dd>"in {shovelfuls.with_noun("shovelful", "shovelfuls")}"</dd>
       </div>
     }
     <div class="official">
       <dt>"Official total"</dt>
-      <Amount figure={@sum.official}/>
+      <Amount snow={@sum.official}/>
     </div>
   </dl>
-}
-
-view Amount(figure: Figure) {
-  <dd class="amount">{figure.count.with_commas()}</dd>
-  <dd class="depth">{feet_and_inches(figure.inches)}</dd>
 }
