@@ -1,13 +1,12 @@
 // The street on the morning after a retrial.
 import ./arcs { Arcs }
-import ./keepers { Keeper }
 import ./layout { view_box }
+import ./ledger_street { LedgerStreet }
 import ./night { Night }
 import ./record { Shop, all_shops }
 import ./retrial { Retrial }
 import ./snow { LyingFeathers, Piles }
-import ./street { Legend, Shopfront, Skyline, TownHall }
-import ./words { capitalized, minutes_after_noon }
+import ./words { capitalized }
 
 pub view Aftermath(night: Night, taken: [Shop], rerun: Retrial) {
   <div class="aftermath own-colours">
@@ -18,25 +17,14 @@ pub view Aftermath(night: Night, taken: [Shop], rerun: Retrial) {
       role="img"
       aria-label={description(night, taken, rerun)}
     >
-      <Skyline/>
-      <Arcs thrown={rerun.throws} books={rerun.morning} shows_busiest={false}/>
-      for shop in all_shops {
-        trade = night.street[shop]
-        <Keeper shop={shop} trade={trade} lean={0.0} is_disarmed={taken.has(shop)}/>
-        <Shopfront
-          shop={shop}
-          trade={trade}
-          figure={rerun.morning.accounts[shop].entered.with_commas()}
-          unit="in the ledger"
-          is_disarmed={taken.has(shop)}
-        />
-      }
-      <Legend text="Feathers entered in each shop’s ledger"/>
-      <TownHall
-        minutes={minutes_after_noon(F64(night.last_round()))}
-        figure={rerun.morning.official_total().with_commas()}
-        unit="in all"
-      />
+      <LedgerStreet
+        trades={night.street}
+        ledgers={rerun.morning}
+        round={F64(night.last_round())}
+        disarmed={taken}
+      >
+        <Arcs thrown={rerun.throws} books={rerun.morning} shows_busiest={false}/>
+      </LedgerStreet>
       <Piles books={rerun.morning} airborne={[]}/>
       <LyingFeathers books={rerun.morning}/>
     </svg>

@@ -20,7 +20,7 @@ pub fn swing(shop: Shop, airborne: [Throw], flown: F64) -> F64 {
 }
 
 // The pawnshop's keeper has no shovel, since its sign does the throwing.
-pub view Keeper(shop: Shop, trade: Trade, lean: F64, is_disarmed: Bool = false) {
+pub view Keeper(shop: Shop, trade: Trade, lean: F64, is_disarmed: Bool) {
   <g
     class="keeper neon-{shop}"
     transform="translate({shop_x(shop) - 43.0} {roof_y}) rotate({(12.0 * lean).to_fixed(1)})"

@@ -1,19 +1,16 @@
 // The picture that stays on the screen while the story scrolls past it.
 import page
 import ./arcs { Arcs, Streaks }
-import ./books { Books }
 import ./gauge { Gauge }
 import ./holle { MotherHolle }
-import ./keepers { Keeper, swing }
 import ./layout { picture_height, picture_width, view_box }
+import ./ledger_street { LedgerStreet }
 import ./night { Night }
-import ./record { Throw, shop_count }
+import ./record { Shop, Throw, all_shops }
 import ./script { Cue, scene_after }
 import ./sentence { Convict, Pitch, coating }
 import ./snow { Feathers, Piles }
-import ./street { Legend, Shopfront, Skyline, TownHall }
 import ./tally { Tally }
-import ./words
 
 pub view Stage(night: Night, cue: Cue) {
   var ceiling = 0.0
@@ -30,6 +27,10 @@ pub view Stage(night: Night, cue: Cue) {
 
   // The opening shows the town's report, and then the story winds back to the evening before.
   live ledgers = if cue.chapter == :opening { night.morning } else { @scene.books }
+
+  // The verdict leaves only the culprit's shop lit, and the sentence hides its keeper.
+  live excused = all_shops.filter(shop => cue.chapter == :verdict and shop != night.culprit)
+  live under_pitch: Shop? = if coating(@served) < 0.4 { none } else { night.culprit }
 
   task follow_window {
     await next_draw()
@@ -56,19 +57,25 @@ pub view Stage(night: Night, cue: Cue) {
       role="img"
       aria-label="The roofs of {night.street_name}"
     >
-      <Skyline/>
-      <MotherHolle cue={cue} culprit={night.culprit}/>
-      <g class="routes">
-        <Arcs thrown={@scene.thrown} books={@scene.books} shows_busiest={cue.chapter == :morning}/>
-        <Streaks airborne={@airborne} flown={@flown}/>
-      </g>
-      <Shops night={night} cue={cue} ledgers={@ledgers} airborne={@airborne} flown={@flown}/>
-      <Legend text="Feathers entered in each shop’s ledger"/>
-      <TownHall
-        minutes={words.minutes_after_noon(@rounds)}
-        figure={@ledgers.official_total().with_commas()}
-        unit="in all"
-      />
+      <LedgerStreet
+        trades={night.street}
+        ledgers={@ledgers}
+        round={@rounds}
+        airborne={@airborne}
+        flown={@flown}
+        unlit={@excused}
+        absent={@under_pitch}
+      >
+        <MotherHolle cue={cue} culprit={night.culprit}/>
+        <g class="routes">
+          <Arcs
+            thrown={@scene.thrown}
+            books={@scene.books}
+            shows_busiest={cue.chapter == :morning}
+          />
+          <Streaks airborne={@airborne} flown={@flown}/>
+        </g>
+      </LedgerStreet>
       if @served > 0.0 { <Pitch culprit={night.culprit} served={@served}/> }
       <g class="snow">
         if coating(@served) < 1.0 { <Piles books={@scene.books} airborne={@airborne}/> }
@@ -88,22 +95,4 @@ fn find_ceiling() -> F64? {
   (stage, picture) = (try page.rect(".stage"), try page.rect(".picture"))
   scale = min(picture.width / F64(picture_width), picture.height / F64(picture_height))
   if scale > 0.0 { F64(picture_height) - stage.height / scale } else { none }
-}
-
-view Shops(night: Night, cue: Cue, ledgers: Books, airborne: [Throw], flown: F64) {
-  for shop in 0..shop_count {
-    trade = night.street[shop]
-    lean = swing(shop, airborne, flown)
-    if shop != night.culprit or coating(cue.through(:sentence)) < 0.4 {
-      <Keeper shop={shop} trade={trade} lean={lean}/>
-    }
-    <Shopfront
-      shop={shop}
-      trade={trade}
-      figure={ledgers.accounts[shop].entered.with_commas()}
-      unit="in the ledger"
-      sign_tilt={if trade == :pawnshop { 35.0 * lean } else { 0.0 }}
-      is_dark={cue.chapter == :verdict and shop != night.culprit}
-    />
-  }
 }

@@ -1,14 +1,45 @@
-// The row of neon shops, with the town hall at its end.
+// The row of neon shops, with the town hall at its end. All three pictures are built on it.
 import icons { Icon }
 import ./cast { Trade }
 import ./layout { picture_height, roof_y, scatter, shop_x, town_hall_x }
-import ./record { Shop }
+import ./record { Shop, all_shops }
+import ./words { minutes_after_noon }
 
 // These are measured down from the roofs. A figure's unit and the legend share one line.
 const wall_height = 146.0
 const unit_baseline = 199.0
 
 const pavement_y = roof_y + wall_height
+
+// How one shop looks.
+pub data Front {
+  trade: Trade,
+  figure: Text,          // This is painted on the pavement, under the door.
+  sign_tilt: F64 = 0.0,  // In degrees.
+  is_dark: Bool = false,
+  is_disarmed: Bool = false,
+}
+
+// `unit` and `legend` say what the shops' figures count, `total` is the town hall's figure, and
+// `round` sets its clock. The children are drawn in the sky, between the skyline and the shops.
+pub view Street(
+  fronts: [Front],
+  unit: Str,
+  legend: Str,
+  total: Str,
+  round: F64,
+  on_roof: view(Shop),
+  children: view(),
+) {
+  <Skyline/>
+  children()
+  for shop in all_shops {
+    on_roof(shop)
+    <Shopfront shop={shop} front={fronts[shop]} unit={unit}/>
+  }
+  <Legend text={legend}/>
+  <TownHall minutes={minutes_after_noon(round)} total={total}/>
+}
 
 table emblem(trade: Trade) -> icons.Drawing {
   :baker      => icons.croissant
@@ -26,7 +57,7 @@ table emblem(trade: Trade) -> icons.Drawing {
 }
 
 // The rest of the town, which runs on past both edges of the picture.
-pub view Skyline() {
+view Skyline() {
   <g class="skyline" aria-hidden="true">
     for house in -22..30 {
       top = 400.0 + 140.0 * scatter(house, 1)
@@ -47,17 +78,12 @@ pub view Skyline() {
   </g>
 }
 
-// `figure` is painted on the pavement, and `sign_tilt` is in degrees.
-pub view Shopfront(
-  shop: Shop,
-  trade: Trade,
-  figure: Str,
-  unit: Str,
-  sign_tilt: F64 = 0.0,
-  is_dark: Bool = false,
-  is_disarmed: Bool = false,
-) {
-  <g class="shop neon-{shop}" class.unlit={is_dark} transform="translate({shop_x(shop)} {roof_y})">
+view Shopfront(shop: Shop, front: Front, unit: Str) {
+  <g
+    class="shop neon-{shop}"
+    class.unlit={front.is_dark}
+    transform="translate({shop_x(shop)} {roof_y})"
+  >
     <rect class="wall" x="-57" width="114" height={wall_height}/>
     <rect class="ledge" x="-59" width="118" height="5" rx="2"/>
     <g class="lights">
@@ -67,30 +93,32 @@ pub view Shopfront(
         <rect class="pane" x="-50" y="73" width="66" height="60" rx="3"/>
         <rect class="pane" x="24" y="73" width="26" height="72" rx="3"/>
         <circle class="knob" cx="30" cy="112" r="1.8"/>
-        <g class="emblem" transform="translate(-39 81) scale(1.85)"><Icon name={emblem(trade)}/></g>
+        <g class="emblem" transform="translate(-39 81) scale(1.85)">
+          <Icon name={emblem(front.trade)}/>
+        </g>
       </g>
       <g
         class="sign"
-        class.gone={is_disarmed and trade == :pawnshop}
-        transform="rotate({sign_tilt.to_fixed(1)} 0 28)"
+        class.gone={front.is_disarmed and front.trade == :pawnshop}
+        transform="rotate({front.sign_tilt.to_fixed(1)} 0 28)"
       >
         <rect x="-53" y="12" width="106" height="32" rx={if shop % 2 == 0 { 6 } else { 16 }}/>
-        <text y="35">{trade.sign}</text>
+        <text y="35">{front.trade.sign}</text>
       </g>
     </g>
-    if is_disarmed {
+    if front.is_disarmed {
       <g class="seal" transform="translate(0 100) rotate(-7)">
         <rect x="-53" y="-28" width="106" height="56" rx="4"/>
         <text y="-4">"NO"</text>
-        <text y="20">{trade.tool().upper_ascii()}</text>
+        <text y="20">{front.trade.tool().upper_ascii()}</text>
       </g>
     }
-    <DoorFigure figure={figure} unit={unit}/>
+    <DoorFigure figure={front.figure} unit={unit}/>
   </g>
 }
 
 // `minutes` is the time on its clock, counted from noon.
-pub view TownHall(minutes: F64, figure: Str, unit: Str) {
+view TownHall(minutes: F64, total: Str) {
   <g class="town-hall" transform="translate({town_hall_x} {roof_y})">
     <rect class="wall" x="-62" width="124" height={wall_height}/>
     <rect class="ledge" x="-64" width="128" height="5" rx="2"/>
@@ -103,12 +131,12 @@ pub view TownHall(minutes: F64, figure: Str, unit: Str) {
     for column in 0..5 {
       <rect class="ledge" x={column * 23 - 51} y="96" width="10" height="50"/>
     }
-    <DoorFigure figure={figure} unit={unit}/>
+    <DoorFigure figure={total} unit="in all"/>
   </g>
 }
 
 // On a phone there's no room for a unit under each shop's figure, so this line serves them all.
-pub view Legend(text: Str) {
+view Legend(text: Str) {
   <text class="legend" x={shop_x(3)} y={roof_y + unit_baseline}>{text}</text>
 }
 

@@ -3,15 +3,18 @@ import ./books { Arrival }
 import ./diary { Entry }
 import ./layout { Arch, Point, arch_between, pile_x, roof_y, view_box }
 import ./night { Night }
-import ./record { shop_count }
+import ./record { all_shops }
 import ./script { phase }
 import ./snow { feather_outline }
-import ./street { Legend, Shopfront, Skyline, TownHall }
-import ./words { minutes_after_noon }
+import ./street { Front, Street }
 
 // `played` counts flights, so at 2.5 the feather is halfway through its third.
 pub view Trace(night: Night, trail: [Arrival], entries: [Entry], played: F64) {
   live stop = played.floor().to_int_clamped()
+  live fronts = all_shops.map(shop => {
+    visits = trail[..@stop + 1].count(arrival => arrival.shop == shop)
+    Front { trade: night.street[shop], figure: "{visits}×", is_dark: visits == 0 }
+  })
 
   <div class="trace own-colours">
     <p class="now"><time>{entries[@stop].time}</time>" {entries[@stop].text}"</p>
@@ -21,32 +24,23 @@ pub view Trace(night: Night, trail: [Arrival], entries: [Entry], played: F64) {
       role="img"
       aria-label="The feather’s flights"
     >
-      <Skyline/>
-      for flight in 0..played.ceil().to_int_clamped() {
-        drawn = phase(played, F64(flight), F64(flight + 1))
-        <path
-          class="leg neon-{trail[flight].shop}"
-          d={leg(trail, flight).path()}
-          pathLength="1"
-          stroke-dasharray="{drawn.to_fixed(3)} 1"
-        />
-      }
-      for shop in 0..shop_count {
-        visits = trail[..@stop + 1].count(arrival => arrival.shop == shop)
-        <Shopfront
-          shop={shop}
-          trade={night.street[shop]}
-          figure="{visits}×"
-          unit="counted here"
-          is_dark={visits == 0}
-        />
-      }
-      <Legend text="Times that each shop counted this feather"/>
-      <TownHall
-        minutes={minutes_after_noon(F64(trail[@stop].round))}
-        figure="{@stop + 1}×"
-        unit="in all"
-      />
+      <Street
+        fronts={@fronts}
+        unit="counted here"
+        legend="Times that each shop counted this feather"
+        total="{@stop + 1}×"
+        round={F64(trail[@stop].round)}
+      >
+        for flight in 0..played.ceil().to_int_clamped() {
+          drawn = phase(played, F64(flight), F64(flight + 1))
+          <path
+            class="leg neon-{trail[flight].shop}"
+            d={leg(trail, flight).path()}
+            pathLength="1"
+            stroke-dasharray="{drawn.to_fixed(3)} 1"
+          />
+        }
+      </Street>
       <path
         class="traveller"
         d={feather_outline}
