@@ -1,5 +1,6 @@
 // The street on the morning after a retrial.
 import ./arcs { Arcs }
+import ./findings { routes }
 import ./layout { view_box }
 import ./ledger_street { LedgerStreet }
 import ./night { Night }
@@ -23,7 +24,7 @@ pub view Aftermath(night: Night, taken: [Shop], rerun: Retrial) {
         round={F64(night.last_round())}
         disarmed={taken}
       >
-        <Arcs thrown={rerun.throws} books={rerun.morning} shows_busiest={false}/>
+        <Arcs routes={routes(rerun.throws)}/>
       </LedgerStreet>
       <Piles books={rerun.morning} airborne={[]}/>
       <LyingFeathers books={rerun.morning}/>

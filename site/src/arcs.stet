@@ -1,25 +1,13 @@
 // The flow chart: one glowing arc for each route, as thick as the snow that it has carried.
-import ./books { Books }
-import ./findings { Route, busiest, routes }
-import ./labels { labels_for }
+import ./findings { Route }
 import ./layout { arch_between }
 import ./record { Throw }
 
 const feathers_per_unit_of_width = 24.0
 
-// With `shows_busiest`, the busiest routes are labelled and the others fade.
-pub view Arcs(thrown: [Throw], books: Books, shows_busiest: Bool) {
-  live used = routes(thrown)
-  live chosen = if shows_busiest { busiest(@used) } else { List<Route>() }
-
-  for route in @used key (route.from, route.to) {
-    <Arc route={route} is_faded={shows_busiest and not @chosen.has(route)}/>
-  }
-
-  for label in labels_for(@chosen, books.piles_without([])) key (label.route.from, label.route.to) {
-    <text class="load chart-label neon-{label.route.from}" x={label.middle()} y={label.baseline()}>
-      {label.text}
-    </text>
+pub view Arcs(routes: [Route], faded: [Route] = []) {
+  for route in routes key (route.from, route.to) {
+    <Arc route={route} is_faded={faded.has(route)}/>
   }
 }
 

@@ -1,6 +1,6 @@
 // The picture that stays on the screen while the story scrolls past it.
 import page
-import ./arcs { Arcs, Streaks }
+import ./arcs { Streaks }
 import ./gauge { Gauge }
 import ./holle { MotherHolle }
 import ./layout { picture_height, picture_width, view_box }
@@ -11,6 +11,7 @@ import ./script { Cue, scene_after }
 import ./sentence { Convict, Pitch, coating }
 import ./snow { Feathers, Piles }
 import ./tally { Tally }
+import ./weather_map { WeatherMap }
 
 pub view Stage(night: Night, cue: Cue) {
   var ceiling = 0.0
@@ -68,7 +69,7 @@ pub view Stage(night: Night, cue: Cue) {
       >
         <MotherHolle cue={cue} culprit={night.culprit}/>
         <g class="routes">
-          <Arcs
+          <WeatherMap
             thrown={@scene.thrown}
             books={@scene.books}
             shows_busiest={cue.chapter == :morning}
