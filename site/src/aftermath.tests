@@ -1,20 +1,14 @@
-import test_tabs { BrowserTab, css, open_tab, wait }
-import ./reader { clock_in, numbers }
+import test_tabs { css, open_tab }
+import ./reader { all_seven_taken, clock_in, feathers_on_roofs, numbers, resize_to }
 
 with test_tabs
-
-// How many feathers are drawn above each shop.
-fn drawn(tab: BrowserTab) -> List<Int> {
-  feathers = tab.bounding_boxes(css(".aftermath .feathers path"))
-  tab.bounding_boxes(css(".aftermath .shop .wall"))
-    .map(wall => Int(feathers.count(box => wall.x < box.x < wall.x + wall.width)))
-}
 
 test "the street follows the choice, with its piles, ledgers and arcs" {
   tab = open_tab("/")
   expect tab.count(css(".aftermath .arc")) == 16 and tab.count(css(".seal")) == 0
   tab.click("Confiscate the fishmonger’s shovel")
-  expect drawn(tab) == [0, 0, 95, 0, 0, 191, 0] and numbers(tab, ".aftermath .pile") == [95, 191]
+  expect feathers_on_roofs(tab, ".aftermath") == [0, 0, 95, 0, 0, 191, 0]
+    and numbers(tab, ".aftermath .pile") == [95, 191]
   expect numbers(tab, ".aftermath .figure") == [552, 606, 477, 513, 569, 191, 66, 2974]
   expect tab.count(css(".aftermath .arc")) == 14 and tab.count(css(".aftermath .arc.neon-5")) == 0
   expect tab.name_of(css(".aftermath > svg"))
@@ -30,9 +24,9 @@ test "the street shows who has no shovel, and the pawnshop loses its sign" {
 }
 
 test "with all seven taken there are no arcs, and each ledger is its pile" {
-  tab = open_tab("/?without=optician,baker,barber,bookseller,pawnshop,fishmonger,florist")
+  tab = open_tab(all_seven_taken)
   fell: List<Int> = [52, 40, 36, 36, 39, 47, 36]
-  expect drawn(tab) == fell and numbers(tab, ".aftermath .pile") == fell
+  expect feathers_on_roofs(tab, ".aftermath") == fell and numbers(tab, ".aftermath .pile") == fell
   expect numbers(tab, ".aftermath .figure") == fell + [286]
   expect tab.count(css(".aftermath .arc")) == 0 and tab.count(css(".seal")) == 7
   expect tab.texts(css(".appeal .tally dd"))
@@ -46,11 +40,11 @@ test "a pile of every feather fits in the picture, with its figure" {
   (seed, trade, feathers) = each((1810, "optician", 286), (6559, "psychic", 350))
   tab = open_tab("/?case={seed}&without={trade}")
   roof = night.invent(seed).street.find_where(other => other.name == trade) else panic("not there")
-  expect drawn(tab) == List.filled_by(7, shop => if shop == roof { feathers } else { 0 })
+  expect feathers_on_roofs(tab, ".aftermath")
+    == List.filled_by(7, shop => if shop == roof { feathers } else { 0 })
   expect numbers(tab, ".aftermath .pile") == [feathers]
   for (width, height) in [(1280, 800), (320, 568), (375, 667), (844, 390)] {
-    tab.resize(width, height)
-    wait(50ms)
+    resize_to(tab, width, height)
     frame = tab.bounding_box(css(".aftermath"))
     for box in tab.bounding_boxes(css(".aftermath :is(.pile, .arc)")) {
       expect frame.x < box.x and box.x + box.width < frame.x + frame.width and frame.y < box.y

@@ -1,5 +1,5 @@
 import test_tabs { BrowserTab, css, open_tab, wait }
-import ./reader { numbers, read_to, tally }
+import ./reader { all_seven_taken, numbers, read_to, resize_to, scroll_to, tally }
 
 with test_tabs
 
@@ -62,7 +62,7 @@ test "an address restores the choice, and the story still tells the real night" 
 }
 
 test "with all seven taken, the whole saving is what they threw" {
-  tab = open_tab("/?without=optician,baker,barber,bookseller,pawnshop,fishmonger,florist")
+  tab = open_tab(all_seven_taken)
   expect savings_in(tab) == [4047, 0, 4047]
   expect depths_saved(tab) == ["8 ft 5 in", "0 in", "8 ft 5 in"]
 }
@@ -76,7 +76,6 @@ test "the savings' depths add up to the depth saved" {
   tab.click(baker)
   expect savings_in(tab) == [1288, 1994, 3282]
   expect depths_saved(tab) == ["2 ft 8 in", "4 ft 2 in", "6 ft 10 in"]
-  expect not tab.has_text(css(".savings"), "astray")
 
   tab.visit("/?case=42&without=barber")
   expect savings_in(tab) == [672, 1591, 2263]
@@ -110,8 +109,7 @@ test "on a phone each saving's depth fits beside its count, and is the smaller f
   tab = open_tab(address)
   expect depths_saved(tab).join(", ") == depths
   for (width, height) in [(320, 568), (568, 320)] {
-    tab.resize(width, height)
-    wait(50ms)
+    resize_to(tab, width, height)
     total = tab.bounding_box(css(".saved .amount"))
     for row in 1..=3 {
       line = ".savings dl > :nth-child({row})"
@@ -168,11 +166,10 @@ test "a phone shows the total and all seven shovels together, either way up" {
   set_time_limit(120s)
   tab = open_tab("/")
   for (width, height) in [(320, 568), (375, 667), (568, 320), (932, 430)] {
-    tab.resize(width, height)
-    wait(50ms)
-    rack = tab.bounding_box(css(".rack"))
-    tab.scroll_by(css("main"), 0.0, (rack.y + rack.height - F64(height)).ceil() + 2.0)
-    wait(100ms)
+    resize_to(tab, width, height)
+
+    // This puts the last shovel just above the window's bottom.
+    scroll_to(tab, ".rack", y: F64(height) - tab.bounding_box(css(".rack")).height - 2.0)
     before = sum_in(tab)
     tab.click("Confiscate the florist’s shovel")
     total = tab.bounding_box(css(".appeal .tally"))

@@ -56,7 +56,7 @@ test "the badge rides on the column until that leaves the screen, and never touc
   tab.resize(window_width, height)
   for chapter in ["ring", "second_duel", "brawl", "audit", "verdict"] {
     for tenths in 0..=10 {
-      read_to(tab, chapter, F64(tenths) / 10.0, height)
+      read_to(tab, chapter, F64(tenths) / 10.0)
       badge = tab.bounding_box(css(".reading rect"))
       ticks = tab.bounding_boxes(css(".tick"))
       expect ticks.size >= 7 and not ticks.any(tick => tick.overlaps(badge))

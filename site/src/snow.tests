@@ -1,5 +1,5 @@
 import test_tabs { css, open_tab }
-import ./reader { numbers, read_to, tally }
+import ./reader { feathers_on_roofs, numbers, read_to, tally }
 
 with test_tabs
 
@@ -25,8 +25,5 @@ test "the baker's shovelful flies in his colour, and lands on the barber" {
 
   read_to(tab, "baker", 1.0)
   expect numbers(tab, ".picture .pile") == [52, 22, 54, 36, 39, 47, 36]
-  drawn = tab.bounding_boxes(css(".stage .feathers path"))
-  over_each_shop = tab.bounding_boxes(css(".picture .shop .wall"))
-    .map(wall => Int(drawn.count(box => wall.x < box.x < wall.x + wall.width)))
-  expect over_each_shop == [52, 22, 54, 36, 39, 47, 36]
+  expect feathers_on_roofs(tab, ".stage") == [52, 22, 54, 36, 39, 47, 36]
 }

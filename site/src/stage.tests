@@ -1,7 +1,7 @@
 // Reads the stage in the middle of each round, and compares it with a plain count of the record.
 import test_tabs { BrowserTab, css, open_tab }
 import ./night { invent }
-import ./reader { numbers, read_to, tally }
+import ./reader { feathers_on_roofs, numbers, read_to, tally }
 import ./script { Chapter, closing_round }
 
 with test_tabs
@@ -52,8 +52,7 @@ test "each of three shovelfuls flies between its own two roofs" {
     expect load.count(box => left.x < box.x < right.x + right.width and box.y < left.y) == size
   }
 
-  lying = tab.bounding_boxes(css(".stage .feathers path:not(.flying)"))
-  over_each_shop = walls.map(wall => Int(lying.count(box => wall.x < box.x < wall.x + wall.width)))
+  over_each_shop = feathers_on_roofs(tab, ".stage")
   expect over_each_shop == numbers(tab, ".picture .pile")
   expect over_each_shop.sum() == 286 - 12 - 6 - 66
 }

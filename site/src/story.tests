@@ -1,6 +1,6 @@
 // The figures here were worked out from case 1810's record by a separate program.
-import test_tabs { BoundingBox, BrowserTab, css, open_blank_tab, open_tab, wait }
-import ./reader { numbers, read_to, tally }
+import test_tabs { BoundingBox, BrowserTab, css, open_tab, wait }
+import ./reader { numbers, open_phone, read_to, resize_to, scroll_to, share_read, tally }
 
 with test_tabs
 
@@ -63,14 +63,6 @@ test "scrolling backward unthrows every shovelful" {
   }
 }
 
-fn open_phone(width: Int, height: Int) -> BrowserTab {
-  tab = open_blank_tab()
-  tab.add_touch_screen()
-  tab.resize(width, height)
-  tab.visit("/")
-  tab
-}
-
 test "the story keeps its pace on a phone, either way up, and on a tablet" {
   set_time_limit(120s)
   (width, height) = each((375, 667), (844, 390), (820, 1180))
@@ -83,16 +75,16 @@ test "the story keeps its pace on a phone, either way up, and on a tablet" {
     ("baker", 1.0, 22, 54),
   ]
   for (chapter, progress, baker, barber) in stops {
-    read_to(tab, chapter, progress, height)
+    read_to(tab, chapter, progress)
     expect numbers(tab, ".picture .pile") == [52, baker, barber, 36, 39, 47, 36]
   }
 
-  read_to(tab, "brawl", 0.6, height)
+  read_to(tab, "brawl", 0.6)
   expect tally(tab) == [286, 3086, 3372]
   forward = snapshot(tab)
-  read_to(tab, "sentence", 1.0, height)
+  read_to(tab, "sentence", 1.0)
   expect tally(tab) == [286, 4047, 4333] and tab.is_visible("“Cluck.”")
-  read_to(tab, "brawl", 0.6, height)
+  read_to(tab, "brawl", 0.6)
   expect snapshot(tab) == forward
 }
 
@@ -104,7 +96,7 @@ test "a phone shows each caption whole, and clear of the picture, while its chap
   // This case's weather map has the longer caption of a tie.
   tab.visit("/?case=27")
   for chapter in Chapter.all[1..] {
-    read_to(tab, chapter.name, 0.7, height)
+    read_to(tab, chapter.name, 0.7)
     expect tab.count(css(".at-{chapter.name}")) == 1
     box = tab.bounding_box(css("#chapter-{chapter.name} .caption"))
     expect box.y >= 0.0 and box.y + box.height <= F64(height)
@@ -114,7 +106,7 @@ test "a phone shows each caption whole, and clear of the picture, while its chap
 
 test "a small phone on its side doesn't hide the real feathers behind the caption" {
   tab = open_phone(568, 320)
-  read_to(tab, "first_duel", 0.5, 320)
+  read_to(tab, "first_duel", 0.5)
   caption = tab.bounding_box(css("#chapter-first_duel .caption"))
   expect not caption.overlaps(tab.bounding_box(css(".stage .tally .real")))
 }
@@ -125,8 +117,7 @@ test "every size of window shows the sum and the street, with the gauge off its 
   read_to(tab, "morning", 0.3)
   for width in [1920, 1024, 840, 760, 640, 568, 480, 400, 320] {
     for percent_of_height in [50, 110, 116, 130, 146, 180, 220] {
-      tab.resize(width, width * 100 / percent_of_height)
-      wait(50ms)
+      resize_to(tab, width, width * 100 / percent_of_height)
       caption = tab.bounding_box(css("#chapter-morning .caption"))
       for box in tab.bounding_boxes(css(".stage .tally > div, .picture")) {
         expect box.x >= 0.0 and box.x + box.width <= F64(width) and not box.overlaps(caption)
@@ -149,7 +140,7 @@ test "every size of window shows the sum and the street, with the gauge off its 
 
 test "a finger throws a shovelful, and unthrows it" {
   tab = open_phone(375, 667)
-  read_to(tab, "baker", 0.9, 667)
+  read_to(tab, "baker", 0.9)
 
   // These are in the picture's units, so each swipe is about 170 pixels long. The finger stays
   // down, since the page would coast if it let go.
@@ -178,7 +169,7 @@ test "the stage follows a resized window without waiting for a scroll" {
 test "turning a phone leaves the reader at the same moment of the night" {
   set_time_limit(120s)
   tab = open_phone(390, 844)
-  read_to(tab, "second_duel", 0.5, 844)
+  read_to(tab, "second_duel", 0.5)
   expect tally(tab) == [286, 1329, 1615]
   tab.resize(844, 390)
   wait(100ms)
@@ -190,25 +181,18 @@ const windows: List<(Int, Int)> = [
   (390, 844), (844, 390), (844, 1100), (1920, 1100), (960, 550), (1280, 800),
 ]
 
-// How far through a chapter the reading line is, from 0 to 1.
-fn share_read(tab: BrowserTab, chapter: Chapter, height: Int) -> F64 {
-  box = tab.bounding_box(css("#chapter-{chapter.name}"))
-  (0.75 * F64(height) - box.y) / box.height
-}
-
 test "a reader keeps their place in every chapter, however the window changes" {
   set_time_limit(480s)
   tab = open_tab("/")
   for at, chapter in Chapter.all[1..] {
     read_to(tab, chapter.name, F64(at % 5) / 4.0)
-    share = share_read(tab, chapter, 800)
+    share = share_read(tab, chapter.name)
     for (width, height) in windows {
-      tab.resize(width, height)
-      wait(50ms)
+      resize_to(tab, width, height)
       expect tab.count(css(".at-{chapter.name}")) == 1
 
       // The page scrolls by whole pixels.
-      expect (share_read(tab, chapter, height) - share).abs() < 0.005
+      expect (share_read(tab, chapter.name) - share).abs() < 0.005
     }
   }
 }
@@ -220,11 +204,9 @@ test "a reader stays at the top, any later section or the end as the window chan
   // `edge` is 0 for a part whose top is at the window's top, and 1 for their bottoms.
   parts = [(".story", 0.0), (".tracer", 0.0), (".appeal", 0.0), (".appendix", 0.0), ("footer", 1.0)]
   for (part, edge) in parts {
-    tab.scroll_by(css("main"), 0.0, tab.bounding_box(css(part)).y)
-    wait(100ms)
+    scroll_to(tab, part)
     for (width, height) in windows {
-      tab.resize(width, height)
-      wait(50ms)
+      resize_to(tab, width, height)
       box = tab.bounding_box(css(part))
       adrift = box.y + edge * (box.height - F64(height))
 
@@ -240,7 +222,7 @@ test "a reload in the middle of the night leaves every feather where it was" {
   (width, height) = each((1280, 800), (375, 667))
   tab = open_tab("/")
   tab.resize(width, height)
-  read_to(tab, "brawl", 0.6, height)
+  read_to(tab, "brawl", 0.6)
   before = snapshot(tab)
   tab.reload()
   wait(100ms)
@@ -248,7 +230,7 @@ test "a reload in the middle of the night leaves every feather where it was" {
   expect snapshot(tab) == before
 
   // Shovelfuls that this page never saw thrown can still be unthrown.
-  read_to(tab, "survey", 0.5, height)
+  read_to(tab, "survey", 0.5)
   expect tally(tab) == [286, 0, 286] and tab.count(css(".stage .arc")) == 0
   expect numbers(tab, ".picture .pile") == [52, 40, 36, 36, 39, 47, 36]
 }

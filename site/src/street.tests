@@ -1,4 +1,5 @@
-import test_tabs { css, open_tab, wait }
+import test_tabs { css, open_tab }
+import ./reader { resize_to }
 
 with test_tabs
 
@@ -12,8 +13,7 @@ test "a phone says what the figures under the doors are, either way up" {
   set_time_limit(120s)
   (width, height) = each((320, 568), (375, 667), (844, 390))
   tab = open_tab("/")
-  tab.resize(width, height)
-  wait(50ms)
+  resize_to(tab, width, height)
   legends = [
     (".stage", "Feathers entered in each shop’s ledger"),
     (".aftermath", "Feathers entered in each shop’s ledger"),

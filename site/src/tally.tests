@@ -1,5 +1,5 @@
 import test_tabs { BrowserTab, css, open_tab, wait }
-import ./reader { numbers, read_to, tally }
+import ./reader { numbers, read_to, resize_to, scroll_to, tally }
 import ./script { Chapter }
 
 with test_tabs
@@ -74,10 +74,9 @@ test "on a phone the story's depths fit, and the sum covers nothing in the pictu
   set_time_limit(240s)
   tab = open_tab("/?case=1918")
   for (width, height) in phones {
-    tab.resize(width, height)
-    wait(50ms)
+    resize_to(tab, width, height)
     for chapter in ["shake", "survey", "ring", "morning", "sentence"] {
-      read_to(tab, chapter, 0.6, height)
+      read_to(tab, chapter, 0.6)
       expect_depths_fit(tab, ".stage")
       figures = tab.bounding_boxes(css(".stage .tally > div"))
       for part in [".holle", ".reading", ".stage .shovel"] {
@@ -95,12 +94,10 @@ test "on a phone the appeal's depths fit, and the sum never covers the shovel th
   expect numbers(tab, ".appeal .tally .amount") == [320, 2328, 2648]
   expect tab.texts(css(".appeal .tally .depth")) == ["8 in", "4 ft 10 in", "5 ft 6 in"]
   for (width, height) in phones {
-    tab.resize(width, height)
-    wait(50ms)
+    resize_to(tab, width, height)
 
     // The reader has gone on to the savings, and comes back by the keyboard.
-    tab.scroll_by(css("main"), 0.0, tab.bounding_box(css(".rack")).y)
-    wait(100ms)
+    scroll_to(tab, ".rack")
     expect_depths_fit(tab, ".appeal")
     for shop in reverse 0..7 {
       tab.focus(css(".shovels .neon-{shop} input"))

@@ -1,4 +1,5 @@
-import test_tabs { BoundingBox, BrowserTab, css, open_tab, wait }
+import test_tabs { BoundingBox, BrowserTab, css, open_tab }
+import ./reader { all_seven_taken, resize_to, scroll_to }
 
 with test_tabs
 
@@ -26,7 +27,7 @@ test "the chart has both nights, from the shake to the real night's last shovelf
 }
 
 test "with all seven taken the line is level, and each line is where the scales say" {
-  tab = open_tab("/?without=optician,baker,barber,bookseller,pawnshop,fishmonger,florist")
+  tab = open_tab(all_seven_taken)
   expect line_in(tab, "retrial") == List.filled_by(53, round => "{round},286")
 
   axes = tab.bounding_box(css(".axes"))
@@ -43,18 +44,11 @@ test "with all seven taken the line is level, and each line is where the scales 
 
 test "a line marks nine feet whatever is taken, and the real night ends above it" {
   set_time_limit(120s)
-  tab = open_tab(
-    each(
-      "/?case=1810",
-      "/?case=1810&without=optician,baker,barber,bookseller,pawnshop,fishmonger,florist",
-      "/?case=1918&without=barber",
-    )
-  )
+  tab = open_tab(each("/?case=1810", all_seven_taken, "/?case=1918&without=barber"))
   expect tab.texts(css(".emergency text")) == ["9 ft"]
   expect tab.name_of(css(".axes")).ends_with("the emergency was declared, at 9 ft")
   for (width, height) in [(1280, 800), (320, 568), (568, 320)] {
-    tab.resize(width, height)
-    wait(50ms)
+    resize_to(tab, width, height)
     (axes, line) = (tab.bounding_box(css(".axes")), tab.bounding_box(css(".emergency line")))
     expect (line.y - axes.y - axes.height * (1.0 - 4320.0 / 5000.0)).abs() < 0.1
     expect (line.x - axes.x).abs() < 0.5 and (line.width - axes.width).abs() < 0.5
@@ -73,10 +67,8 @@ fn fixtures_in(tab: BrowserTab) -> List<BoundingBox> {
 test "no choice moves the scales, the shovels or the ruling" {
   set_time_limit(120s)
   tab = open_tab("/")
-  tab.resize(each(1280, 320), 800)
-  wait(50ms)
-  tab.scroll_by(css("main"), 0.0, tab.bounding_box(css(".shovels")).y - 300.0)
-  wait(100ms)
+  resize_to(tab, each(1280, 320), 800)
+  scroll_to(tab, ".shovels", y: 300.0)
   before = fixtures_in(tab)
   for shop in 0..7 {
     tab.click(css(".shovels .neon-{shop}"))

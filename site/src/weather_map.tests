@@ -1,5 +1,5 @@
-import test_tabs { BrowserTab, css, open_tab, wait }
-import ./reader { read_to }
+import test_tabs { BrowserTab, css, open_tab }
+import ./reader { read_to, resize_to }
 
 with test_tabs
 
@@ -42,8 +42,7 @@ test "the labels of tied routes stay apart on a phone" {
 fn expect_labels_clear(tab: BrowserTab) {
   read_to(tab, "morning", 0.5)
   for (width, height) in [(1280, 800), (390, 664)] {
-    tab.resize(width, height)
-    wait(50ms)
+    resize_to(tab, width, height)
     picture = tab.bounding_box(css(".picture"))
     shop = tab.bounding_box(css(".picture .neon-0 .wall"))
     others = tab.bounding_boxes(css(".picture :is(text:not(.load), .pile rect, .holle)"))
