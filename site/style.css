@@ -6,6 +6,7 @@
   color-scheme: dark;
   --night: #080618;
   --snow: #f4f6ff;
+  --real-snow: #7779b3;
   --prose: #d9d6f2;
   --faint: #a9a5cc;
   --official: #ffd9a0;
@@ -13,7 +14,6 @@
   --sky: linear-gradient(#070618, #17113f 45%, #46205c 85%);
   --zenith: #232c66;
   --dawn: linear-gradient(var(--zenith), #3b3b80 36%, #744880 56%, #c46c68 70%, #f5ab78 80%);
-  --upright-stage: min(58svh, 80vw + 5.5rem);
   --gutter: clamp(1rem, 3vw, 4rem);
   --chart-text: 19px;
   --font-story: "Iowan Old Style", "Palatino Linotype", Palatino, Georgia, "Liberation Serif", serif;
@@ -47,6 +47,23 @@ svg text { font-variant-numeric: tabular-nums }
   font-weight: 600;
   letter-spacing: 0.14em;
   text-transform: uppercase;
+}
+
+/* The heading of each section after the story. */
+.section-title { font-size: 2rem; line-height: 1.1 }
+
+/* A fieldset with no frame, whose legend is a hint. */
+.choice-group { display: block; min-width: 0; margin: 0; padding: 0; border: 0 }
+.choice-group legend { margin-bottom: 0.4rem; padding: 0; color: var(--faint); font-size: 0.875rem; font-weight: 400 }
+
+/* The box around a chapter's caption, and around the appeal's ruling. */
+.text-panel {
+  display: grid;
+  gap: 0.65rem;
+  padding: 1.4rem 1.5rem;
+  border: 1px solid var(--rule);
+  border-radius: 14px;
+  background: rgb(12 9 34 / var(--panel-opacity, 1));
 }
 
 /* labels.stet sets aside room for these words, and must match their size, weight and outline. */

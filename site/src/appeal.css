@@ -14,7 +14,6 @@
 }
 
 header { grid-area: header; display: grid; gap: 0.6rem; align-content: start; margin-bottom: 0.75rem }
-h2 { font-size: 2rem; line-height: 1.1 }
 .grounds, .savings { color: var(--prose); font: 1.05rem / 1.4 var(--font-story) }
 
 .sum { grid-area: sum; container-type: inline-size; border-radius: 14px 14px 0 0; background: var(--zenith) }
@@ -22,8 +21,7 @@ h2 { font-size: 2rem; line-height: 1.1 }
 /* There's no gauge here to leave room for. */
 .sum :global(.tally) { padding-right: 0; padding-bottom: 0.3rem }
 
-.shovels { grid-area: shovels; display: block; min-width: 0; margin: 0; padding: 0; border: 0 }
-legend { margin-bottom: 0.4rem; padding: 0; color: var(--faint); font-size: 0.875rem; font-weight: 400 }
+.shovels { grid-area: shovels }
 .rack { display: grid; gap: 0.35rem }
 
 label {
@@ -59,18 +57,7 @@ dl :global(.depth) { min-width: 0; margin-left: 0.25rem; color: inherit; font-si
 .saved { border-top: 1px solid var(--faint) }
 .saved dt, .saved :global(dd) { color: var(--official); font-weight: 700 }
 
-.ruling {
-  grid-area: ruling;
-  display: grid;
-  gap: 0.65rem;
-  max-width: 46rem;
-  margin: 2rem auto 0;
-  padding: 1.4rem 1.5rem;
-  border: 1px solid var(--rule);
-  border-radius: 14px;
-  background: #0c0922;
-}
-
+.ruling { grid-area: ruling; max-width: 46rem; margin: 2rem auto 0 }
 h3 { font-size: 1.6rem; line-height: 1.15 }
 .reasons { color: var(--prose); font: 1.15rem / 1.5 var(--font-story) }
 .reasons :global(strong) { white-space: nowrap }

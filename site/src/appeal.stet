@@ -29,7 +29,7 @@ pub view Appeal(night: Night, path: Str, without: Str) {
   <section class="appeal">
     <header>
       <p class="kicker">"The appeal"</p>
-      <h2>"Confiscate the shovels"</h2>
+      <h2 class="section-title">"Confiscate the shovels"</h2>
       <p class="grounds">
         "Would stopping " <b class="neon-{night.culprit}">{night.name(night.culprit)}</b>
         " have stopped the blizzard? The court replays the night without any shovel that you take. "
@@ -52,7 +52,7 @@ pub view Appeal(night: Night, path: Str, without: Str) {
     />
     <SavingsSum night={night} rerun={@rerun}/>
     <Timeline night={night} retried={@rerun.throws}/>
-    <div class="ruling">
+    <div class="ruling text-panel">
       <p class="kicker">"The ruling"</p>
       <h3>{@wording.title}</h3>
       <p class="reasons"><Highlighted night={night} text={@wording.body}/></p>
@@ -89,7 +89,7 @@ view SavingsSum(night: Night, rerun: Retrial) {
 }
 
 view Shovels(night: Night, taken: [Shop], savings: [Int], on.pick: Shop) {
-  <fieldset class="shovels">
+  <fieldset class="shovels choice-group">
     <legend>"Tick to confiscate, and untick to hand back."</legend>
     <div class="rack">
       for shop in all_shops {

@@ -7,7 +7,6 @@
   padding: 0 var(--gutter);
 }
 
-h2 { font-size: 2rem; line-height: 1.1 }
 .balance { max-width: 42rem; margin-bottom: 0.75rem; color: var(--prose); font: 1.15rem / 1.5 var(--font-story) }
 strong { color: white }
 

@@ -36,7 +36,7 @@ pub view Appendix(night: Night) {
 
   <section class="appendix">
     <p class="kicker">"Appendix"</p>
-    <h2>"Check our sums"</h2>
+    <h2 class="section-title">"Check our sums"</h2>
     <p class="balance">
       "The ledgers come to " <strong>{night.morning.official_total().with_commas()}</strong>
       ". Take away the " <strong>{night.morning.recounts().with_commas()}</strong>

@@ -1,6 +1,3 @@
-.lineup { display: block; min-width: 0; margin: 0; padding: 0; border: 0 }
-legend { margin-bottom: 0.4rem; padding: 0; color: var(--faint); font-size: 0.875rem; font-weight: 400 }
-
 .suspects { --cell: 24px; display: grid; grid-template-columns: repeat(auto-fill, minmax(var(--cell), 1fr)) }
 
 label { position: relative; display: flex; justify-content: end; align-items: center; gap: 1px; min-height: 0; margin: 0; padding: 0 }

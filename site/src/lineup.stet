@@ -8,7 +8,7 @@ import ./words { times }
 pub view Lineup(books: Books, chosen: Int, on.pick: Int) {
   live ranked = findings.by_times_counted(books)
 
-  <fieldset class="lineup">
+  <fieldset class="lineup choice-group">
     <legend>
       "Pick from all {@ranked.size}. The most counted come first, and each has the colour of the roof it fell on."
     </legend>

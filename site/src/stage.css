@@ -1,3 +1,4 @@
+/* The stage fills the window, behind the captions. In an upright window, story.css puts it above them. */
 .stage {
   --stage-height: 100vh;
   position: sticky;
@@ -41,7 +42,3 @@
 }
 
 @keyframes drizzle { to { transform: translateY(320px) } }
-
-@media (aspect-ratio < 1.15), (width < 50rem) and (aspect-ratio < 1.45) {
-  .stage { --stage-height: var(--upright-stage); z-index: 1; padding: 0; box-shadow: 0 0 8px 6px var(--night) }
-}

@@ -30,18 +30,8 @@ h1 {
 
 section { padding-bottom: 2rem }
 
-.caption {
-  position: sticky;
-  top: max(0.5rem, 50vh - 14rem);
-  display: grid;
-  gap: 0.65rem;
-  padding: 1.4rem 1.5rem;
-  border: 1px solid var(--rule);
-  border-radius: 14px;
-  background: #0c0922e6;
-  transition: opacity 0.4s;
-}
-
+/* A caption lets a little of the stage show through its panel. */
+.caption { --panel-opacity: 0.9; position: sticky; top: max(0.5rem, 50vh - 14rem); transition: opacity 0.4s }
 .read .caption { opacity: 0.5 }
 
 h2 { font-size: clamp(1.3rem, 2.1vw, 2.1rem); line-height: 1.15 }
@@ -65,8 +55,10 @@ cite { color: var(--faint); font-size: 0.8rem; font-style: normal }
 }
 
 /* In an upright window, or a small squarish one, the stage takes the top, and the captions slide
-   away under it. stage.css has the same condition. */
+   away under it. */
 @media (aspect-ratio < 1.15), (width < 50rem) and (aspect-ratio < 1.45) {
+  .story { --upright-stage: min(58svh, 80vw + 5.5rem) }
+  .story :global(.stage) { --stage-height: var(--upright-stage); z-index: 1; padding: 0; box-shadow: 0 0 8px 6px var(--night) }
   .chapters { width: auto; max-width: 38rem; margin: 0 auto; padding: 0 0.75rem 25vh }
   .opening { min-height: calc(100svh - var(--upright-stage)); gap: 0.75rem; padding: 1rem 0.5rem }
   .opening a { scroll-margin: calc(var(--upright-stage) + 1rem) 0 0.5rem }

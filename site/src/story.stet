@@ -69,7 +69,7 @@ view Opening(night: Night) {
 view Card(night: Night, chapter: Chapter) {
   live text = caption(night, chapter)
 
-  <div class="caption">
+  <div class="caption text-panel">
     <p class="kicker">
       match chapter {
         :morning => "The next morning"

@@ -8,7 +8,7 @@ span { white-space: nowrap }
 span:not(.fallen) { width: min(100%, 21.5rem); font-size: min(1em, 3.4vw) }
 span::before { content: ""; display: inline-block; width: 1.1rem; margin-right: 0.4rem; border-top: 4px solid; vertical-align: middle }
 span.real-night::before { border-top: 2px dashed }
-span.fallen::before { border-top: 9px solid #7779b3 }
+span.fallen::before { border-top: 9px solid var(--real-snow) }
 
 .real-night { color: #9d93e0 }
 .retrial { color: var(--official) }
@@ -20,7 +20,7 @@ text { fill: var(--faint); font-size: 12px }
 .level { text-anchor: end; dominant-baseline: middle }
 .hour { text-anchor: middle }
 text.fallen, .emergency text { fill: var(--snow); font-weight: 700 }
-rect { fill: #7779b3 }
+rect { fill: var(--real-snow) }
 .emergency line { stroke: var(--snow) }
 
 polyline { fill: none; stroke: currentColor; stroke-linejoin: round; vector-effect: non-scaling-stroke }

@@ -8,7 +8,6 @@
 }
 
 header { grid-area: header; display: grid; gap: 0.6rem }
-h2 { font-size: 2rem; line-height: 1.1 }
 
 .evidence { grid-area: evidence; display: grid; grid-template-columns: minmax(0, 1fr); gap: 0.75rem }
 .player { display: flex; gap: 1rem; align-items: center }

@@ -57,7 +57,7 @@ pub view Tracer(night: Night) {
   <section id="witnesses" class="tracer">
     <header>
       <p class="kicker">"The witnesses"</p>
-      <h2>"Question any feather"</h2>
+      <h2 class="section-title">"Question any feather"</h2>
       <div class="row">
         <button on.click={pick(night.star)}>
           "The one counted {times(night.morning.trails[night.star].size)}"
