@@ -3,12 +3,12 @@ import router
 import ./aftermath { Aftermath }
 import ./amount { Amount }
 import ./choice
+import ./highlight { Highlighted }
 import ./judgment { pronounce }
 import ./night { Night }
 import ./record { Shop, all_shops }
 import ./retrial { Retrial, retry }
 import ./ruling { rule_on }
-import ./story { Highlighted }
 import ./sums { Savings }
 import ./tally { Tally }
 import ./timeline { Timeline }

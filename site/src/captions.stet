@@ -2,6 +2,7 @@
 import ./depth { depth, feathers_per_foot, feathers_per_inch, feet_and_inches }
 import ./feuds { Duel }
 import ./findings { Route }
+import ./highlight { highlight, highlight_count, highlight_shop }
 import ./night { Night }
 import ./record { Shop }
 import ./retrial { retry }
@@ -11,7 +12,7 @@ import ./words { capitalized, spelled, times }
 
 pub data Caption {
   title: Text,
-  body: Text,             // Words between asterisks are highlighted.
+  body: Text,             // This has highlights.
   witness: Shop? = none,  // The shop that's quoted under it.
 }
 
@@ -35,27 +36,26 @@ pub fn caption(night: Night, chapter: Chapter) -> Caption {
   }
 }
 
-pub fn figure(number: Int) -> Text { "*{number.with_commas()}*" }
-pub fn named(night: Night, shop: Shop) -> Text { "the *{night.street[shop].name}*" }
-
-fn reported_depth(night: Night) -> Text {
-  "{spelled(night.morning.official_total() / feathers_per_foot)} feet"
+fn reported_snow(night: Night) -> Text {
+  "{spelled(night.morning.official_total() / feathers_per_foot)} feet of snow"
 }
 
 fn opening(night: Night) -> Caption {
   Caption {
     title: "The Blizzard Inquiry",
-    body: "The town reports *{reported_depth(night)} of snow* on {night.street_name}. Mother Holle "
-      + "insists that she shook her quilt *only once*. The odd thing is that nobody is lying.",
+    body: "The town reports {highlight(reported_snow(night))} on {night.street_name}. Mother "
+      + "Holle insists that she shook her quilt {highlight("only once")}. The odd thing is that "
+      + "nobody is lying.",
   }
 }
 
 fn shake(night: Night, scene: Scene) -> Caption {
   Caption {
     title: "One shake",
-    body: "When Mother Holle makes her bed, it snows. Tonight {figure(scene.books.real_total())} "
-      + "feathers work loose and drift down through the drizzle onto {night.street_name}. "
-      + "Keep an eye on that number. There will not be any more.",
+    body: "When Mother Holle makes her bed, it snows. Tonight "
+      + "{highlight_count(scene.books.real_total())} feathers work loose and drift down through "
+      + "the drizzle onto {night.street_name}. Keep an eye on that number. There will not be any "
+      + "more.",
   }
 }
 
@@ -63,11 +63,12 @@ fn survey(scene: Scene) -> Caption {
   piles = scene.books.accounts.map(account => account.pile.size).sorted()
   Caption {
     title: "A modest fall",
-    body: "Each roof has between {figure(piles[0])} and {figure(piles[piles.size - 1])}. By law, a "
-      + "shop enters every feather that lands on it in a ledger, whose total is under its door. "
-      + "The town hall adds those up, "
-      + "at {feathers_per_inch} feathers to the inch, and gets *{depth(scene.books.official_total())}*. "
-      + "This is the last time that it will be right.",
+    body: "Each roof has between {highlight_count(piles[0])} and "
+      + "{highlight_count(piles[piles.size - 1])}. By law, a shop enters every feather that lands "
+      + "on it in a ledger, whose total is under its door. The town hall adds those up, at "
+      + "{feathers_per_inch} feathers to the inch, and gets "
+      + "{highlight(depth(scene.books.official_total()))}. This is the last time that it will be "
+      + "right.",
   }
 }
 
@@ -75,9 +76,10 @@ fn baker(night: Night, scene: Scene) -> Caption {
   throw = scene.thrown[0]
   Caption {
     title: "The baker has a shovel",
-    body: "He sends {figure(throw.size)} of his feathers over to {named(night, throw.to)}, who sees "
-      + "them come out of the sky and enters them as fresh snow. Nobody crosses anything out. "
-      + "The official total is now {figure(scene.books.official_total())}.",
+    body: "He sends {highlight_count(throw.size)} of his feathers over to "
+      + "{highlight_shop(night, throw.to)}, who sees them come out of the sky and enters them as "
+      + "fresh snow. Nobody crosses anything out. The official total is now "
+      + "{highlight_count(scene.books.official_total())}.",
     witness: throw.from,
   }
 }
@@ -86,9 +88,9 @@ fn barber(night: Night, scene: Scene) -> Caption {
   throw = scene.thrown[1]
   Caption {
     title: "So has the barber",
-    body: "He blots his ledger, climbs to the roof and flings {figure(throw.size)} feathers at "
-      + "{named(night, throw.to)}, which never asks where anything came from. "
-      + "That makes {figure(scene.books.official_total())}.",
+    body: "He blots his ledger, climbs to the roof and flings {highlight_count(throw.size)} "
+      + "feathers at {highlight_shop(night, throw.to)}, which never asks where anything came "
+      + "from. That makes {highlight_count(scene.books.official_total())}.",
     witness: throw.from,
   }
 }
@@ -97,9 +99,9 @@ fn pawnshop(night: Night, scene: Scene) -> Caption {
   throw = scene.thrown[2]
   Caption {
     title: "The pawnshop has a loose sign",
-    body: "It creaks, and tips the lot, {figure(throw.size)} feathers in all, back over "
-      + "{named(night, throw.to)}. He does not recognise them. Shocking weather, he thinks, and "
-      + "brings the total to {figure(scene.books.official_total())}.",
+    body: "It creaks, and tips the lot, {highlight_count(throw.size)} feathers in all, back over "
+      + "{highlight_shop(night, throw.to)}. He does not recognise them. Shocking weather, he "
+      + "thinks, and brings the total to {highlight_count(scene.books.official_total())}.",
     witness: throw.from,
   }
 }
@@ -107,9 +109,10 @@ fn pawnshop(night: Night, scene: Scene) -> Caption {
 fn ring(scene: Scene) -> Caption {
   Caption {
     title: "And round it goes",
-    body: "Each arc is a route, in its thrower’s colour, and it thickens with every feather that it "
-      + "carries. After {figure(scene.thrown.size)} shovelfuls, the gauge on the town hall reads "
-      + "*{depth(scene.books.official_total())}*. Mother Holle has gone to sleep.",
+    body: "Each arc is a route, in its thrower’s colour, and it thickens with every feather that "
+      + "it carries. After {highlight_count(scene.thrown.size)} shovelfuls, the gauge on the town "
+      + "hall reads {highlight(depth(scene.books.official_total()))}. Mother Holle has gone to "
+      + "sleep.",
   }
 }
 
@@ -118,9 +121,11 @@ fn duel(night: Night, scene: Scene, feud: Duel, title: Str) -> Caption {
   exchanged = scene.thrown.filter(throw => throw.from == one or throw.from == other)
   Caption {
     title,
-    body: "{capitalized(named(night, one))} and {named(night, other)} fell out years ago over "
-      + "{feud.grievance}. They reopen talks with {figure(exchanged.size)} shovelfuls, which add "
-      + "{figure(exchanged.sum(throw => throw.size))} feathers to the record and none to the street.",
+    body: "{capitalized(highlight_shop(night, one))} and {highlight_shop(night, other)} fell out "
+      + "years ago over {feud.grievance}. They reopen talks with "
+      + "{highlight_count(exchanged.size)} shovelfuls, which add "
+      + "{highlight_count(exchanged.sum(throw => throw.size))} feathers to the record and none to "
+      + "the street.",
     witness: exchanged[0].from,
   }
 }
@@ -129,9 +134,10 @@ fn brawl(night: Night, scene: Scene) -> Caption {
   shovelfuls = scene.thrown.count(throw => throw.round >= night.feuds.brawl_round)
   Caption {
     title: "Blizzard conditions",
-    body: "Somebody misses, and after that it is everyone’s business. Another {figure(shovelfuls)} "
-      + "shovelfuls fly. At *{depth(scene.books.official_total())}* the mayor, who has not looked "
-      + "out of the window, declares an emergency and orders everyone indoors. The storm stops at once.",
+    body: "Somebody misses, and after that it is everyone’s business. Another "
+      + "{highlight_count(shovelfuls)} shovelfuls fly. At "
+      + "{highlight(depth(scene.books.official_total()))} the mayor, who has not looked out of "
+      + "the window, declares an emergency and orders everyone indoors. The storm stops at once.",
   }
 }
 
@@ -139,15 +145,18 @@ fn morning(night: Night, scene: Scene) -> Caption {
   routes = findings.routes(scene.thrown)
   Caption {
     title: "The weather map",
-    body: "Here is the whole storm: {figure(scene.thrown.size)} shovelfuls along {figure(routes.size)} "
-      + "routes. {prevailing_winds(night, findings.busiest(routes))} "
-      + "The street only ever had {figure(scene.books.real_total())}.",
+    body: "Here is the whole storm: {highlight_count(scene.thrown.size)} shovelfuls along "
+      + "{highlight_count(routes.size)} routes. "
+      + "{prevailing_winds(night, findings.busiest(routes))} The street only ever had "
+      + "{highlight_count(scene.books.real_total())}.",
   }
 }
 
 fn prevailing_winds(night: Night, busiest: [Route]) -> Text {
-  winds = busiest.map(route => "from {named(night, route.from)} to {named(night, route.to)}")
-  load = figure(busiest[0].feathers)
+  winds = busiest.map(
+    route => "from {highlight_shop(night, route.from)} to {highlight_shop(night, route.to)}"
+  )
+  load = highlight_count(busiest[0].feathers)
   if winds.size == 1 {
     "The prevailing wind blew {winds[0]}, and carried {load} feathers."
   } else {
@@ -160,21 +169,25 @@ fn audit(scene: Scene) -> Caption {
   recounts = scene.books.recounts()
   Caption {
     title: "We take the gauge apart",
-    body: "It holds {figure(official)} entries. Hand each shop back the ones that its own throwing "
-      + "caused, and {figure(recounts)} of them go. That leaves {figure(real)}, or one shake of one "
-      + "quilt. Entries unexplained: {figure(official - recounts - real)}.",
+    body: "It holds {highlight_count(official)} entries. Hand each shop back the ones that its "
+      + "own throwing caused, and {highlight_count(recounts)} of them go. That leaves "
+      + "{highlight_count(real)}, or one shake of one quilt. Entries unexplained: "
+      + "{highlight_count(official - recounts - real)}.",
   }
 }
 
 fn verdict(night: Night, scene: Scene) -> Caption {
+  // The appeal shows these same recounts as its first saving, when just the culprit's shovel is
+  // taken. Their depth there can be an inch more than `depth` would give their count, so the
+  // verdict runs that retrial too, and the two always agree.
   thrown = Savings(retry(night.record, [night.culprit])).confiscated
   shovelfuls = scene.thrown.count(throw => throw.from == night.culprit)
   Caption {
     title: "It was {night.name(night.culprit)}",
-    body: "Nobody comes out of this well. But {named(night, night.culprit)} let fly "
-      + "*{times(shovelfuls)}* and caused {figure(thrown.count)} recounts, more than anyone else. That is "
-      + "*{feet_and_inches(thrown.inches)}* of snow. Mother Holle, a professional, managed "
-      + "*{depth(scene.books.real_total())}*.",
+    body: "Nobody comes out of this well. But {highlight_shop(night, night.culprit)} let fly "
+      + "{highlight(times(shovelfuls))} and caused {highlight_count(thrown.count)} recounts, more "
+      + "than anyone else. That is {highlight(feet_and_inches(thrown.inches))} of snow. Mother "
+      + "Holle, a professional, managed {highlight(depth(scene.books.real_total()))}.",
     witness: night.culprit,
   }
 }
@@ -183,7 +196,8 @@ fn sentence(night: Night, scene: Scene) -> Caption {
   Caption {
     title: "Pitch and feathers",
     body: "Mother Holle is cleared, and asks if she might pass sentence herself. She has kept a "
-      + "kettle of pitch from an earlier case. All {figure(scene.books.real_total())} feathers "
-      + "stick to {named(night, night.culprit)}, and for once nobody writes them down.",
+      + "kettle of pitch from an earlier case. All {highlight_count(scene.books.real_total())} "
+      + "feathers stick to {highlight_shop(night, night.culprit)}, and for once nobody writes "
+      + "them down.",
   }
 }

@@ -1,16 +1,19 @@
 // The words of the appeal's ruling.
-import ./captions { Caption, figure, named }
 import ./depth { depth }
+import ./highlight { highlight, highlight_count, highlight_shop }
 import ./night { Night }
 import ./record { Shop }
 import ./ruling { Ruling }
 
-pub fn pronounce(night: Night, ruling: Ruling) -> Caption {
+pub data Judgment { title: Text, body: Text }  // The body has highlights.
+
+pub fn pronounce(night: Night, ruling: Ruling) -> Judgment {
   saved = ruling.savings[night.culprit]
-  culprits = "Taking {exhibit(night, night.culprit)} alone saves {figure(saved)} entries, and "
-    + "leaves *{depth(night.morning.official_total() - saved)}* on the gauge."
+  culprits =
+    "Taking {exhibit(night, night.culprit)} alone saves {highlight_count(saved)} entries, and "
+      + "leaves {highlight(depth(night.morning.official_total() - saved))} on the gauge."
   if ruling.is_upheld() {
-    return Caption {
+    return Judgment {
       title: "The verdict is upheld",
       body: "{culprits} Nobody else’s saves more. That is just as well, since the pitch doesn’t "
         + "come off.",
@@ -19,14 +22,14 @@ pub fn pronounce(night: Night, ruling: Ruling) -> Caption {
 
   exhibits = ruling.suspects.map(shop => exhibit(night, shop))
   saves = if exhibits.size == 1 { "saves" } else { "each save" }
-  Caption {
+  Judgment {
     title: "The verdict is unsafe",
     body: "{culprits} But {exhibits.join(" and ")} {saves} "
-      + "{figure(ruling.savings[ruling.suspects[0]])}, which is the most. The court regrets any "
-      + "inconvenience. The pitch doesn’t come off.",
+      + "{highlight_count(ruling.savings[ruling.suspects[0]])}, which is the most. The court "
+      + "regrets any inconvenience. The pitch doesn’t come off.",
   }
 }
 
 fn exhibit(night: Night, shop: Shop) -> Text {
-  "{named(night, shop)}’s {night.street[shop].tool()}"
+  "{highlight_shop(night, shop)}’s {night.street[shop].tool()}"
 }

@@ -36,7 +36,6 @@ section { padding-bottom: 2rem }
 
 h2 { font-size: clamp(1.3rem, 2.1vw, 2.1rem); line-height: 1.15 }
 .body { font: clamp(1.02rem, 1.45vw, 1.35rem) / 1.5 var(--font-story); color: var(--prose) }
-strong { color: white }
 
 blockquote { margin: 0.3rem 0 0; padding-left: 0.9rem; border-left: 3px solid currentColor }
 blockquote p { font: italic 1.1rem / 1.35 var(--font-story) }

@@ -3,6 +3,7 @@ import page
 import ./bookmark { Bookmark, reading_line }
 import ./captions { caption }
 import ./cast { plea }
+import ./highlight { Highlighted }
 import ./night { Night }
 import ./script { Chapter, Cue, closing_round, phase }
 import ./stage { Stage }
@@ -91,17 +92,4 @@ view Card(night: Night, chapter: Chapter) {
       </blockquote>
     }
   </div>
-}
-
-// A highlight that names a shop takes that shop's colour.
-pub view Highlighted(night: Night, text: Str) {
-  for at, piece in text.split('*').list() key at {
-    if at % 2 == 0 {
-      "{piece}"
-    } else if night.street.find_where(trade => trade.name == piece) is some(shop) {
-      <b class="neon-{shop}">{piece}</b>
-    } else {
-      <strong>{piece}</strong>
-    }
-  }
 }
