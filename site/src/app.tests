@@ -1,4 +1,5 @@
 import test_tabs { BrowserTab, css, open_tab, wait }
+import ./reader { read_to }
 
 with test_tabs
 
@@ -12,6 +13,18 @@ test "the address chooses the case" {
   expect tab.texts(css(".picture .sign"))[..2] == ["PAWN", "FISH"]
   expect tab.texts(css(".balance strong")) == ["4,349", "4,080", "269"]
   expect tab.is_visible("It was the pawnshop")
+}
+
+test "the example in README.md has the figures that it gives" {
+  tab = open_tab("/?case=42&without=baker,pawnshop")
+  expect tab.has_text(css(".lede"), "nine feet of snow on Eiderdown Row")
+  read_to(tab, "morning", 0.5)
+  expect tab.texts(css(".stage :is(.amount, .depth)"))
+    == ["303", "7 in", "4,039", "8 ft 5 in", "4,342", "9 ft"]
+  expect tab.is_visible("It was the baker")
+    and tab.texts(css("#chapter-verdict strong"))[1] == "706"
+  expect tab.texts(css(".appeal :is(.official, .saved) dd"))
+    == ["2,301", "4 ft 9 in", "2,041", "4 ft 3 in"]
 }
 
 test "a mistyped case number gives the first case" {
